@@ -1,0 +1,39 @@
+import ./figure { Coordinate, Style }
+
+fn drawn(points: [(Coordinate, Coordinate)], style: Style = :line) -> Figure {
+  mark = Mark { points: points.map(((x, y)) => Point { x, y }), radius: 1_000, crayon: :red, style }
+  Figure { marks: [mark] }
+}
+
+// An upright line, 2 cm thick, that stands beneath the middle of the bar.
+pub fn stick(top: Coordinate, bottom: Coordinate = 0) -> Figure { drawn([(0, bottom), (0, top)]) }
+
+expect [height(1), height(2), height(3)] == [96_000, 67_999, 53_998]
+
+test "the thickness of the crayon counts" {
+  expect fits_beneath(stick(94_999), 1) and not touches(stick(94_999), 1)
+  expect touches(stick(95_000), 1) and not fits_beneath(stick(95_000), 1)
+}
+
+test "something over the bar neither touches nor fits" {
+  leaper = stick(150_000, bottom: 106_001)
+  expect not touches(leaper, 1) and not fits_beneath(leaper, 1)
+  expect touches(stick(150_000, bottom: 106_000), 1)
+}
+
+test "something tall may stand just past either end" {
+  side = each(-1, 1)
+  expect fits_beneath(drawn([(side * 77_001, 0), (side * 77_001, 200_000)]), 1)
+  expect touches(drawn([(side * 77_000, 0), (side * 77_000, 200_000)]), 1)
+}
+
+test "the edge that closes a shape can touch the bar" {
+  corners: List<(Coordinate, Coordinate)> = [(-200_000, 0), (200_000, 0), (200_000, 200_000)]
+  expect not touches(drawn(corners), 1)
+  expect touches(drawn(corners, style: :shape), 1)
+}
+
+test "pressing lowers only what's in the way" {
+  expect pressed_under(stick(140_000), 1) == stick(94_999)
+  expect pressed_under(stick(50_000), 1) == stick(50_000)
+}

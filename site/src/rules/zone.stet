@@ -1,0 +1,53 @@
+// Whether a straight stroke passes through a rectangle, worked out exactly.
+import ./figure { Point, farthest }
+
+type Edge = Int where -2 * farthest <= it <= 2 * farthest
+
+// A zone includes its edges.
+pub data Zone { left: Edge, right: Edge, bottom: Edge, top: Edge }
+
+pub fn Zone.is_crossed(self, from: Point, to: Point) -> Bool {
+  claim if @left <= from.x <= @right and @bottom <= from.y <= @top { result }
+
+  not @is_out_of_reach(from, to) and not @is_to_one_side(from, to)
+}
+
+fn Zone.is_out_of_reach(self, from: Point, to: Point) -> Bool {
+  max(from.x, to.x) < @left
+    or min(from.x, to.x) > @right
+    or max(from.y, to.y) < @bottom
+    or min(from.y, to.y) > @top
+}
+
+// A slanting stroke can come within reach of a corner and still miss it.
+fn Zone.is_to_one_side(self, from: Point, to: Point) -> Bool {
+  a = side_of(from, to, @left, @bottom)
+  b = side_of(from, to, @left, @top)
+  c = side_of(from, to, @right, @bottom)
+  d = side_of(from, to, @right, @top)
+  (a > 0 and b > 0 and c > 0 and d > 0) or (a < 0 and b < 0 and c < 0 and d < 0)
+}
+
+// This is positive to the left of the stroke, negative to its right, and zero in line with it.
+fn side_of(from: Point, to: Point, x: Edge, y: Edge) -> Int {
+  (to.x - from.x) * (y - from.y) - (to.y - from.y) * (x - from.x)
+}
+
+// Whether the spot that's `part / whole` of the way along a stroke is in the zone.
+spec fn holds_spot(zone: Zone, from: Point, to: Point, part: Int, whole: Int) -> Bool {
+  x = from.x * whole + (to.x - from.x) * part
+  y = from.y * whole + (to.y - from.y) * part
+  zone.left * whole <= x <= zone.right * whole and zone.bottom * whole <= y <= zone.top * whole
+}
+
+// No stroke slips through a zone unnoticed, even if both its ends are outside.
+pub proof fn no_spot_is_missed(zone: Zone, from: Point, to: Point, part: Int, whole: Int) {
+  require 0 <= part <= whole and whole > 0
+  require holds_spot(zone, from, to, part, whole)
+  claim zone.is_crossed(from, to)
+}
+
+pub proof fn taller_zone_is_crossed_too(zone: Zone, top: Edge, from: Point, to: Point) {
+  require zone.bottom <= zone.top <= top
+  claim if zone.is_crossed(from, to) { Zone { ..zone, top }.is_crossed(from, to) }
+}
