@@ -1,0 +1,84 @@
+// One go at the bar. It's judged by nothing but its drawing, one frame at a time.
+import ./bar { Notch, fits_beneath, pressed_under, touches, what_fits_does_not_touch }
+import ./cast { Who }
+import ./figure { Figure }
+
+// The way from one side of the bar to the other has this many steps.
+pub const course = 1680
+
+pub table Side | sign: F64 {
+  left         | -1.0
+  right        | 1.0
+}
+
+pub fn Side.opposite(self) -> Side {
+  if self == :left { :right } else { :left }
+}
+
+// A stride is the steps taken in one tick. A creeping run takes two and a half days.
+pub table Pace | stride: u8 {
+  creeping     | 1
+  stately      | 7
+  brisk        | 10
+}
+
+// How someone means to go about it. None of this decides how it ends.
+pub data Run {
+  who: Who,
+  from: Side = :left,
+  pace: Pace = :brisk,
+  // They duck to this many percent of the bar's height.
+  aim: u8 = 90,
+  is_steady: Bool = true,
+}
+
+pub type Verdict = cleared | went_over | knocked
+
+pub type Step = Int where 0 <= it <= course
+
+pub type Attempt {
+  pub readonly run: Run,
+  pub readonly notch: Notch,
+  pub readonly step: Step,
+  // This is the frame that's on the screen.
+  pub readonly figure: Figure,
+  // This is how it has gone so far.
+  pub readonly verdict: Verdict,
+}
+  claim if @verdict == :cleared { fits_beneath(@figure, @notch) }
+  claim if touches(@figure, @notch) { @verdict == :knocked }
+  claim if @run.who == :grandmother { @verdict == :cleared }
+
+pub fn Attempt.new(run: Run, notch: Notch) -> Attempt {
+  Attempt { run, notch, step: 0, figure: Figure {}, verdict: :cleared }
+}
+
+pub fn Attempt.next_step(self) -> Step { min(@step + @run.pace.stride, course) }
+
+pub fn Attempt.rush(edit self) { @run.pace = :brisk }
+
+// Takes the next stride, looking like `drawing`. Returns whether that touches the bar.
+pub fn Attempt.advance(edit self, take drawing: Figure) -> Bool {
+  claim result == touches(@figure, @notch)
+  claim @run == old @run and @notch == old @notch and @step == old @next_step()
+  claim if @run.who != :grandmother { @figure == old drawing }
+
+  // It stays clear for just as long as every frame fits, and only a touch is ever a knock.
+  claim (@verdict == :cleared) == (old @verdict == :cleared and fits_beneath(@figure, @notch))
+  claim (@verdict == :knocked) == (old @verdict == :knocked or result)
+
+  figure = if @run.who == :grandmother { pressed_under(drawing, @notch) } else { drawing }
+  proof what_fits_does_not_touch(figure, @notch)
+  fits = fits_beneath(figure, @notch)
+  is_touching = not fits and touches(figure, @notch)
+
+  @step = @next_step()
+  @figure = figure
+  if is_touching {
+    @verdict = :knocked
+  } else if not fits and @verdict == :cleared {
+    @verdict = :went_over
+  }
+
+  is_touching
+}

@@ -1,0 +1,118 @@
+// The bar, whoever is going under it, the record and the ribbons. Nothing else can change them.
+import ./attempt { Attempt, Run, Side, Verdict, course }
+import ./bar { Notch, last_notch, touches }
+import ./cast { Who }
+import ./figure { Figure }
+
+// The birds take this many ticks to put the bar back.
+pub const lifting_time = 26
+
+// Each count is the ticks since the bar began to do that.
+pub type Bar = up | fallen(u8) | lifting(u8)
+
+pub data Ribbon { who: Who, verdict: Verdict, notch: Notch, is_record: Bool }
+
+pub type Contest {
+  pub readonly notch: Notch = 0,
+  // The lowest notch that Grandmother has cleared.
+  pub readonly record: Notch = 0,
+  pub readonly bar: Bar = :up,
+  pub readonly attempts: List<Attempt> = [],
+  pub readonly ribbons: List<Ribbon> = [],
+}
+  // Nobody else so much as tries a notch that Grandmother hasn't already cleared.
+  claim every attempt in @attempts { attempt.run.who == :grandmother or attempt.notch <= @record }
+  claim every ribbon in @ribbons { ribbon.notch <= @record }
+  claim @record <= @notch <= @record + 1
+  // Everyone is judged against the bar that's drawn, which is never up while they touch it.
+  claim every attempt in @attempts { attempt.notch == @notch }
+  claim if @bar is not :fallen(_) {
+    every attempt in @attempts { not touches(attempt.figure, @notch) }
+  }
+
+pub fn Contest.new() -> Contest { Contest {} }
+
+// Others can go past someone who is creeping.
+pub fn Contest.is_open(self) -> Bool {
+  @bar == :up and @notch == @record and @attempts.all(attempt => attempt.run.pace == :creeping)
+}
+
+pub fn Contest.find(self, who: Who) -> Int? {
+  @attempts.find_where(attempt => attempt.run.who == who)
+}
+
+// Someone who is already creeping makes a dash from where they've got to.
+pub fn Contest.begin(edit self, run: Run) {
+  proved require @is_open()
+
+  if @attempts.find_where(attempt => attempt.run.who == run.who) is some(index) {
+    @attempts[index].rush()
+  } else {
+    @attempts.push(Attempt(run, @notch))
+  }
+}
+
+// The bar only ever goes down for Grandmother.
+pub fn Contest.begin_record(edit self, from: Side) {
+  proved require @is_open() and @attempts.is_empty()
+  claim @notch == min(old @record + 1, last_notch)
+  claim @attempts.size == 1 and @attempts[0].run.who == :grandmother
+
+  @notch = min(@record + 1, last_notch)
+  @attempts.push(Attempt(Run { who: :grandmother, from, pace: :stately }, @notch))
+}
+
+// Moves an attempt on by one frame, and returns its ribbon if that was the last.
+pub fn Contest.advance(edit self, index: Int, take drawing: Figure) -> Ribbon? {
+  require 0 <= index < @attempts.size
+  claim @record >= old @record and @notch == old @notch
+  claim (result is not none) == (old @attempts[index].next_step() == course)
+  claim if result is some(ribbon) {
+    @ribbons == old @ribbons + [ribbon]
+      and ribbon.who == old @attempts[index].run.who
+      and @attempts.size == old @attempts.size - 1
+  } else {
+    @ribbons == old @ribbons and @attempts.size == old @attempts.size
+  }
+
+  claim if result is some(ribbon) and ribbon.who == :grandmother {
+    ribbon.verdict == :cleared and @record == @notch
+  } else {
+    @record == old @record
+  }
+
+  is_touching = @attempts[index].advance(drawing)
+  if is_touching and @bar is not :fallen(_) { @bar = :fallen(0) }
+  if @attempts[index].step < course { return none }
+
+  attempt = @attempts.remove(index)
+  is_record = attempt.verdict == :cleared and attempt.notch > @record
+  if is_record { @record = attempt.notch }
+  ribbon = Ribbon {
+    who: attempt.run.who,
+    verdict: attempt.verdict,
+    notch: attempt.notch,
+    is_record,
+  }
+
+  @ribbons.push(ribbon)
+  ribbon
+}
+
+// The birds wait until whoever knocked the bar off is out of the way.
+pub fn Contest.tend_bar(edit self) {
+  match @bar {
+    :up => return
+    :fallen(ticks) => {
+      is_in_the_way = @attempts.any(attempt => attempt.verdict == :knocked)
+      @bar = if is_in_the_way { :fallen(min(ticks, 254) + 1) } else { :lifting(0) }
+    }
+    :lifting(ticks) => @bar = if ticks < lifting_time { :lifting(ticks + 1) } else { :up }
+  }
+}
+
+// After a wedding, the couple leave with the ribbons that decorated it.
+pub fn Contest.give_away_old_ribbons(edit self) {
+  notch = @notch
+  @ribbons.retain(ribbon => ribbon.notch == notch)
+}

@@ -1,0 +1,68 @@
+import ./bar { stick }
+
+fn go_through(edit contest: Contest, drawing: Figure) -> Ribbon {
+  loop {
+    if contest.advance(contest.attempts.size - 1, drawing) is some(ribbon) { return ribbon }
+  }
+}
+
+fn after_first_wedding() -> Contest {
+  var contest = Contest()
+  contest.begin_record(:left)
+  _ = go_through(edit contest, stick(140_000))
+  contest
+}
+
+test "Grandmother sets the record however tall she's drawn" {
+  contest = after_first_wedding()
+  expect contest.record == 1 and contest.bar == :up
+  expect contest.ribbons
+    == [Ribbon { who: :grandmother, verdict: :cleared, notch: 1, is_record: true }]
+}
+
+test "clearing her notch only equals the record" {
+  var contest = after_first_wedding()
+  contest.begin(Run { who: :hedgehog })
+  ribbon = go_through(edit contest, stick(1_000))
+  expect ribbon.verdict == :cleared and not ribbon.is_record and contest.bar == :up
+}
+
+test "going over leaves the bar up, and doesn't count" {
+  var contest = after_first_wedding()
+  contest.begin(Run { who: :hare })
+  expect go_through(edit contest, stick(200_000, bottom: 150_000)).verdict == :went_over
+  expect contest.bar == :up
+}
+
+test "one touch knocks the bar off, and nobody starts until it's back" {
+  var contest = after_first_wedding()
+  contest.begin(Run { who: :postman })
+  _ = contest.advance(0, stick(100_000))
+  contest.tend_bar()
+  expect contest.bar == :fallen(1)
+  expect go_through(edit contest, stick(1_000)).verdict == :knocked
+
+  for _ in 0..=lifting_time {
+    contest.tend_bar()
+    expect not contest.is_open()
+  }
+
+  contest.tend_bar()
+  expect contest.is_open()
+}
+
+test "someone creeping isn't blamed for another's knock" {
+  var contest = after_first_wedding()
+  contest.begin(Run { who: :snowman, pace: :creeping })
+  contest.begin(Run { who: :postman })
+  expect go_through(edit contest, stick(100_000)).verdict == :knocked
+  expect go_through(edit contest, stick(9_000)).verdict == :cleared
+}
+
+test "the newlyweds leave only the ribbons from the new notch" {
+  var contest = after_first_wedding()
+  contest.begin_record(:right)
+  ribbon = go_through(edit contest, stick(140_000))
+  contest.give_away_old_ribbons()
+  expect contest.record == 2 and contest.ribbons == [ribbon]
+}
