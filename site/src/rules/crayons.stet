@@ -7,6 +7,7 @@ pub table Crayon | color: Literal | edge: Literal {
   cream          | "#f8e6b8"      | "#a9834a"
   sand           | "#e8c98a"      | "#c29a55"
   tan            | "#cf9358"      | "#7e4e26"
+  cocoa          | "#b37a4e"      | "#5f391e"
   brown          | "#8f5a34"      | "#55311a"
   peach          | "#fbcfa8"      | "#b36b45"
   pink           | "#f799b8"      | "#c94a7b"
