@@ -9,7 +9,7 @@ pub table Who | title: Str     | ribbon: Crayon | arrives: Month | leaves: Month
   dog         | "Dog"          | :red           | :june          | :may
   first_wed   | "Newlywed"     | :pink          | :june          | :june
   second_wed  | "Newlywed"     | :sky           | :june          | :june
-  tuba        | "Tuba"         | :gold          | :june          | :june
+  tuba        | "Tuba player"  | :gold          | :may           | :june
   vicar       | "Vicar"        | :lilac         | :april         | :june
   sunflowers  | "Sunflowers"   | :yellow        | :july          | :october
   girl        | "Balloon girl" | :red           | :july          | :september
