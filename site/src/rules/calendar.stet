@@ -7,7 +7,7 @@ pub const ticks_per_second = 30
 pub const noon = 230
 pub const dusk = 470
 pub const nightfall = 560
-pub const day_length = 680
+pub const day_length = 740
 
 pub type Hour = Int where 0 <= it <= day_length
 
