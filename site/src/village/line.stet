@@ -15,7 +15,10 @@ pub fn Line.invite(edit self, who: Who) {
 
 pub fn Line.tap(edit self, who: Who) {
   @invited.retain(other => other != who)
-  if not @tapped.has(who) { @tapped.push(who) }
+  if @tapped.has(who) { return }
+
+  // The day can't end while the sun is waiting, so it goes straight to the front.
+  @tapped.insert(if who == :sun { 0 } else { @tapped.size }, who)
 }
 
 pub fn Line.remove(edit self, who: Who) {
@@ -37,5 +40,6 @@ test "taps go first, in order, and nobody is in line twice" {
   expect line.in_order() == [Who.geese, :dog, :cow]
   line.end_day()
   line.remove(:geese)
-  expect line.in_order() == [Who.dog]
+  line.tap(:sun)
+  expect line.in_order() == [Who.sun, :dog]
 }

@@ -1,0 +1,256 @@
+// The life of the green, one tick at a time. A seed and the same taps always give the same story.
+import random { Rng }
+import ../cast/couples { Sweetheart, couple_of }
+import ../cast/portraits { portrait }
+import ../cast/pose { Pose }
+import ../crayon/curves { Spot, ramp }
+import ../crayon/sketch { in_cm }
+import ../rules/attempt { Run, Side }
+import ../rules/bar
+import ../rules/calendar {
+  Hour, Month, Weather, day_length, dusk, nightfall, noon, ticks_per_second,
+}
+import ../rules/cast { Who }
+import ../rules/contest { Contest, Ribbon }
+import ./limbo { next_frame }
+import ./line { Line }
+import ./places
+import ./program
+import ./resident { Resident }
+
+// Grandmother sets off for the starting mark this many ticks before she's due there.
+const head_start = 45
+
+pub type Village {
+  pub readonly seed: Int,
+  pub readonly ticks: Int = 0,
+  pub readonly day: Int = 0,
+  pub readonly hour: Hour = noon - head_start,
+  pub readonly couple: (Sweetheart, Sweetheart),
+  pub readonly contest: Contest = Contest(),
+  pub readonly residents: List<Resident> = [],
+  pub readonly line: Line = Line(),
+  // This is whoever has gone under the flattest since Grandmother last did.
+  rival: Resident? = none,
+  // This is the rival whom her latest go was an answer to.
+  pub readonly answered: Who? = none,
+  dice: Rng,
+}
+
+// It opens at the first wedding, just before the limbo.
+pub fn Village.new(seed: Int) -> Village {
+  var village = Village { seed, couple: couple_of(1, seed), dice: random.new(seed) }
+  village.welcome_visitors()
+  for i in 0..village.residents.size {
+    village.residents[i].spot = village.home_of(village.residents[i])
+  }
+
+  village
+}
+
+pub fn Village.month(self) -> Month { calendar.month_of(@day) }
+pub fn Village.year(self) -> Int { calendar.year_of(@day) }
+pub fn Village.weather(self) -> Weather { calendar.weather_on(@day, @seed) }
+pub fn Village.seconds(self) -> F64 { F64(@ticks) / F64(ticks_per_second) }
+
+// Everything that moves is redrawn in three slightly different ways, in turn.
+pub fn Village.version(self) -> Int { @ticks / 6 % 3 }
+
+pub fn Village.resident(self, who: Who) -> Resident? { @residents.first_where(it => it.who == who) }
+
+pub fn Village.pose_of(self, resident: Resident) -> Pose {
+  is_dozing = @hour > nightfall and resident.stride == 0.0 and resident.mood == :calm
+  Pose {
+    seconds: @seconds() + 0.7 * F64(Int(resident.who)),
+    stride: resident.stride,
+    mood: if is_dozing { :serene } else { resident.mood },
+    ripeness: resident.ripeness,
+    is_dressed_up: @month() == :june and @hour >= noon - head_start,
+  }
+}
+
+pub fn Village.can_send(self, who: Who) -> Bool {
+  resident = @resident(who) else return false
+
+  // The evening waits for the sun, so sending it after dusk could keep the day from ending.
+  if who == :sun and @hour >= dusk { return false }
+  not resident.is_aloft or resident.spot.0.abs() < places.wings
+}
+
+pub fn Village.send(edit self, who: Who) {
+  if not @can_send(who) { return }
+  if @contest.attempts.any(it => it.run.who == who and it.run.pace != :creeping) { return }
+  @line.tap(who)
+  for edit resident in @residents {
+    if resident.who == who {
+      resident.feel(:glad)
+      resident.is_aloft = false
+    }
+  }
+}
+
+pub fn Village.tick(edit self) {
+  @ticks += 1
+  @contest.tend_bar()
+  @keep_time()
+  @start_next_go()
+  for index in reverse 0..@contest.attempts.size { @advance_attempt(index) }
+  for index in 0..@residents.size { @walk(index) }
+  @see_off_visitors()
+}
+
+// The clock waits for Grandmother at dawn and at the wedding, so no crowd can make her miss either.
+fn Village.keep_time(edit self) {
+  if @contest.attempts.any(it => it.run.pace == :stately) or @is_grandmother_due(0) { return }
+  if @hour >= dusk and @residents.any(it => it.who == :sun and not it.is_aloft) { return }
+  @hour += 1
+  who = program.arriving(@month(), @hour) else return
+  if who.lives_in_the_sky() { @send(who) } else { @line.invite(who) }
+}
+
+fn Village.is_grandmother_due(self, within: Int) -> Bool {
+  @hour >= day_length - within or (@month() == :june and noon - within <= @hour <= noon)
+}
+
+fn Village.next_up(self) -> Who? {
+  if @is_grandmother_due(head_start) { Who.grandmother } else { @line.in_order().first() }
+}
+
+fn Village.wants_to_creep(self, who: Who) -> Bool {
+  program.creeper_in(@month()) == who
+    and not @line.has(who)
+    and @contest.find(who) is none
+    and not @contest.ribbons.any(ribbon => ribbon.who == who and ribbon.verdict == :cleared)
+}
+
+fn Village.start_next_go(edit self) {
+  if not @contest.is_open() { return }
+  if @residents.first_where(it => it.is_ready() and @wants_to_creep(it.who)) is some(creeper) {
+    @contest.begin(Run { who: creeper.who, from: creeper.side(), pace: :creeping })
+    return
+  }
+
+  who = @next_up() else return
+  next = @resident(who) else return
+  if not next.is_ready() and @contest.find(who) is none { return }
+  if who == :grandmother {
+    @start_grandmother(next.side())
+  } else {
+    @line.remove(who)
+    @contest.begin(program.plan_run(who, next.side(), @contest.notch, edit @dice))
+  }
+}
+
+fn Village.start_grandmother(edit self, from: Side) {
+  proved require @contest.is_open()
+  claim if @day != old @day { @contest.find(:grandmother) is not none }
+
+  if @month() == :june and @hour == noon {
+    if not @contest.attempts.is_empty() { return }
+    @contest.begin_record(from)
+    @hour += 1
+  } else if @hour == day_length or not @is_grandmother_due(head_start) {
+    @contest.begin(Run { who: :grandmother, from, aim: @grandmothers_aim() })
+    @answered = @rival.take()?.who
+    if @hour == day_length { @begin_day() }
+  }
+
+  @line.remove(:grandmother)
+}
+
+// However flat her rival went, she goes flatter.
+fn Village.grandmothers_aim(self) -> u8 {
+  rival = @rival else return 84
+  u8((72.0 * rival.flattest / in_cm(bar.height(@contest.notch))).to_int_clamped(0, 84))
+}
+
+fn Village.begin_day(edit self) {
+  claim @contest.attempts == old @contest.attempts
+
+  @day += 1
+  @hour = 0
+  @couple = couple_of(@year(), @seed)
+  @line.end_day()
+  if @month() == :july { @contest.give_away_old_ribbons() }
+  @welcome_visitors()
+}
+
+fn Village.welcome_visitors(edit self) {
+  for who in Who.all {
+    if who.is_here_in(@month()) and @resident(who) is none { @residents.push(Resident(who)) }
+  }
+}
+
+fn Village.see_off_visitors(edit self) {
+  gone = @residents.find_where(it => {
+    not it.who.is_here_in(@month()) and it.is_at(@home_of(it)) and not @line.has(it.who)
+  })
+
+  if gone is some(index) { _ = @residents.remove(index) }
+}
+
+fn Village.advance_attempt(edit self, index: Int) {
+  shock = if @contest.bar is :fallen(ticks) { ramp(F64(ticks), 0, 22) } else { 0.0 }
+  frame = next_frame(@contest.attempts[index], shock)
+  who = frame.run.who
+  at = @residents.find_where(it => it.who == who) else panic("a stranger is at the bar")
+
+  // Sunflowers can put on a spurt, but a snowman can't be hurried into melting.
+  var runner = @residents[at]
+  if frame.run.pace == :creeping or who == :sunflowers {
+    runner.ripeness = max(runner.ripeness, frame.progress)
+  }
+
+  sketch = frame.staged(portrait(who, frame.pose(@pose_of(runner)), @couple), runner.ripeness)
+  top = sketch.bounds().top
+  runner.flattest = if @contest.attempts[index].step == 0 { top } else { min(runner.flattest, top) }
+  runner.spot = frame.spot()
+  @residents[at] = runner
+
+  if @contest.advance(index, sketch.inked(version: @version())) is some(ribbon) {
+    @react(ribbon, runner)
+  }
+}
+
+fn Village.react(edit self, ribbon: Ribbon, runner: Resident) {
+  // Nobody cheers for the shopping. They see it every day.
+  if ribbon.verdict != :cleared or (ribbon.who == :grandmother and not ribbon.is_record) { return }
+  for edit resident in @residents {
+    if resident.who != :grandmother or ribbon.is_record { resident.feel(:glad) }
+  }
+
+  is_flattest = runner.flattest < (@rival?.flattest else F64.infinity())
+  if is_flattest and not ribbon.is_record { @rival = runner }
+}
+
+fn Village.walk(edit self, index: Int) {
+  var walker = @residents[index]
+  if @contest.find(walker.who) is not none { return }
+  walker.calm_down()
+  if @contest.bar == :fallen(0) and walker.who != :grandmother { walker.feel(:startled) }
+  goal = @goal_of(walker)
+  if walker.is_aloft { walker.spot = goal } else { walker.step_toward(goal) }
+  walker.is_aloft = walker.who.lives_in_the_sky() and walker.is_at(@home_of(walker))
+  @residents[index] = walker
+}
+
+fn Village.goal_of(self, resident: Resident) -> Spot {
+  (who, side) = (resident.who, resident.side())
+  if (@contest.is_open() and @next_up() == who) or @wants_to_creep(who) {
+    return places.starting_mark(side)
+  }
+
+  if not @line.has(who) { return @home_of(resident) }
+  same_side = @line.in_order().filter(other => @resident(other)?.side() == side)
+  places.place_in_line(side, same_side.find(who) else 0)
+}
+
+fn Village.home_of(self, resident: Resident) -> Spot {
+  who = resident.who
+  if who.lives_in_the_sky() { return places.in_the_sky(who, @month(), @hour) }
+  if who.is_here_in(@month()) {
+    places.home(who, resident.side())
+  } else {
+    places.offstage(who, resident.side())
+  }
+}

@@ -1,0 +1,140 @@
+import ../rules/attempt { Attempt }
+import ../rules/figure { Figure }
+
+// A finished attempt. `top` is the highest that any of its wax came between the bar's ends.
+data Go { ribbon: Ribbon, began: Int, began_at: Hour, ended: Int, top: Int }
+
+data Tap { after: u8, who: Who }
+
+fn top_between_posts(figure: Figure) -> Int {
+  var top = 0
+  for mark in figure.marks {
+    for point in mark.points {
+      if point.x.abs() <= 76_000 { top = max(top, point.y + mark.radius) }
+    }
+  }
+
+  top
+}
+
+// Watches until a day dawns, making the taps over and over, and notes each attempt.
+fn watch(edit village: Village, until: Int, taps: [Tap] = []) -> List<Go> {
+  var goes = List<Go>(), starts = Map<Who, (Int, Hour)>(), tops = Map<Who, Int>()
+  var taps_made = 0, waited = 0
+  while village.day < until {
+    expect village.ticks < 2000 * until
+    waited += 1
+    if not taps.is_empty() and waited > taps[taps_made % taps.size].after {
+      village.send(taps[taps_made % taps.size].who)
+      taps_made += 1
+      waited = 0
+    }
+
+    before = village.contest.attempts.map(attempt => attempt.run.who)
+    village.tick()
+    expect_bystanders_keep_away(village)
+    for attempt in village.contest.attempts {
+      who = attempt.run.who
+      if not starts.has(who) { starts[who] = (village.day, village.hour) }
+      tops[who] = max(tops.get(who) else 0, top_between_posts(attempt.figure))
+    }
+
+    for who in before.filter(who => village.contest.find(who) is none) {
+      ribbon = village.contest.ribbons.last_where(it => it.who == who) else panic("no ribbon")
+      (began, began_at) = starts.swap_remove(who) else panic("no start")
+      goes.push(Go {
+        ribbon,
+        began,
+        began_at,
+        ended: village.day,
+        top: tops.swap_remove(who) else 0,
+      })
+    }
+  }
+
+  goes
+}
+
+fn expect_bystanders_keep_away(village: Village) {
+  for it in village.residents {
+    expect village.contest.find(it.who) is not none or it.spot.0.abs() > 180.0 or it.spot.1 > 140.0
+  }
+}
+
+fn first_go(goes: [Go], who: Who) -> Go {
+  goes.first_where(go => go.ribbon.who == who) else panic("{who.title} never had a go")
+}
+
+test "left alone, a year goes as the story says" {
+  set_time_limit(120s)
+  var village = Village(each(1, 2))
+  goes = watch(edit village, 12)
+  expect goes[0].ribbon
+    == Ribbon { who: :grandmother, verdict: :cleared, notch: 1, is_record: true }
+  expect village.contest.ribbons == goes.map(go => go.ribbon)
+  expect Who.all.all(who => goes.any(go => go.ribbon.who == who))
+
+  // Grandmother goes once a day and two challengers do too, and then there are the two creepers.
+  expect goes.size == 12 * 3 + 2
+  expect calendar.month_of(first_go(goes, :sun).began) == :december
+  for creeper in [first_go(goes, :snowman), first_go(goes, :sunflowers)] {
+    expect creeper.ribbon.verdict == :cleared and creeper.ended - creeper.began >= 2
+  }
+}
+
+test "Grandmother goes flatter than anyone who has cleared the bar since her last go" {
+  set_time_limit(120s)
+  var village = Village(3), to_beat = Int.max_value()
+  for go in watch(edit village, 12) {
+    if go.ribbon.who == :grandmother {
+      expect go.top < to_beat
+      to_beat = Int.max_value()
+    } else if go.ribbon.verdict == :cleared {
+      to_beat = min(to_beat, go.top)
+    }
+  }
+}
+
+test "whoever is tapped, the rules hold and Grandmother misses no morning and no wedding" {
+  set_time_limit(5m)
+  seed = each(0..4)
+  var dice = random.new(seed), village = Village(seed)
+  taps = List.filled_by(60, _ => Tap {
+    after: u8(dice.below(1 + 80 * seed)),
+    who: Who.all[dice.below(Who.all.size)],
+  })
+
+  goes = watch(edit village, 13, taps: taps)
+  for go in goes {
+    if go.ribbon.verdict == :cleared { expect 0 < go.top < bar.height(go.ribbon.notch) }
+  }
+
+  hers = goes.filter(go => go.ribbon.who == :grandmother)
+  expect hers.filter(go => go.began_at == 0).map(go => go.began) == List.filled_by(12, i => i + 1)
+  records = goes.filter(go => go.ribbon.is_record)
+  expect records.map(go => (go.ribbon.who, go.began, go.ribbon.notch))
+    == [(Who.grandmother, 0, 1), (Who.grandmother, 12, 2)]
+}
+
+test "tapping one of the cast without a break can't stop the days" {
+  var village = Village(1)
+  who = each(Who.sun, Who.moon, Who.grandmother)
+  expect watch(edit village, 3, taps: [Tap { after: 0, who }]).count(go => go.ribbon.who == who)
+    >= 2
+}
+
+test "a snowman who is hurried knocks the bar off, and then does it his own way" {
+  set_time_limit(120s)
+  var village = Village(1)
+  _ = watch(edit village, 6)
+  village.send(:snowman)
+  his = watch(edit village, 10).filter(go => go.ribbon.who == :snowman)
+  expect his.map(go => go.ribbon.verdict) == [:knocked, :cleared]
+}
+
+test "someone who is away for the season can't be sent" {
+  var village = Village(1)
+  village.send(:snowman)
+  village.send(:moon)
+  expect village.line.in_order().is_empty()
+}
