@@ -1,4 +1,3 @@
-import ../rules/attempt { Attempt }
 import ../rules/figure { Figure }
 
 // A finished attempt. `top` is the highest that any of its wax came between the bar's ends.

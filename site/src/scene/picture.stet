@@ -1,0 +1,99 @@
+// Paints the whole village, from the sky forward.
+import browser
+import ../crayon/curves { ramp }
+import ../crayon/paper { Sheet }
+import ../crayon/sketch { Sketch }
+import ../scenery/buildings { windows }
+import ../scenery/land { land }
+import ../scenery/sky
+import ../village/village { Village }
+import ./crowd { bystanders, standing }
+import ./daylight { darkness, sunset }
+import ./posts
+
+// The scenery takes thousands of strokes, so it's drawn once a day and kept.
+type Backdrop { day: Int, sky: Sheet, land: Sheet }
+
+pub type Picture {
+  sheet: Sheet,
+  grain: Sheet,
+  sunset: Sheet,
+  night: Sheet,
+  today: Backdrop,
+  last_land: Sheet,
+}
+
+pub fn Picture.new(canvas: HTMLCanvasElement, pixels: Int, village: Village) -> Picture {
+  sheet = Sheet(canvas, pixels)
+  today = backdrop(sheet, village)
+  Picture {
+    sheet,
+    grain: sheet.grain(),
+    sunset: sheet.overlay(sky.sunset_sky().inked()),
+    night: sheet.overlay(sky.night_sky().inked()),
+    today,
+    last_land: today.land,
+  }
+}
+
+fn backdrop(sheet: Sheet, village: Village) -> Backdrop {
+  Backdrop {
+    day: village.day,
+    sky: sheet.overlay(sky.day_sky(village.weather(), village.month()).inked()),
+    land: sheet.overlay(land(village.month()).inked(wobble: 1.2)),
+  }
+}
+
+pub fn Picture.pixels(self) -> Int { @sheet.pixels() }
+
+// `gloom` is how dark the nights are allowed to get, from 0 to 1.
+pub fn Picture.paint(edit self, village: Village, gloom: F64) {
+  if @today.day != village.day {
+    @last_land = @today.land
+    @today = backdrop(@sheet, village)
+  }
+
+  dark = gloom * darkness(village.hour)
+  @paint_sky(village, gloom)
+  @paint_land(village)
+  @sheet.paint(windows(:yellow).inked(), opacity: dark)
+  @paint_green(village)
+  @sheet.dim(0.8 * dark)
+  @sheet.lay(@grain)
+}
+
+fn Picture.draw(self, sketch: Sketch, village: Village) {
+  @sheet.paint(sketch.inked(version: village.version()))
+}
+
+fn Picture.paint_sky(self, village: Village, gloom: F64) {
+  dark = gloom * darkness(village.hour)
+  @sheet.lay(@today.sky)
+  @sheet.lay(@sunset, opacity: gloom * sunset(village.hour))
+  @sheet.lay(@night, opacity: dark)
+  @sheet.paint(sky.stars(village.seconds()).inked(), opacity: dark)
+  for it in village.residents {
+    if it.is_aloft { @sheet.paint(standing(village, it)) }
+  }
+}
+
+// Each new month fades in over the last one at dawn.
+fn Picture.paint_land(self, village: Village) {
+  @sheet.lay(@last_land, opacity: ramp(F64(village.hour), 50, 30))
+  @sheet.lay(@today.land, opacity: ramp(F64(village.hour), 0, 30))
+}
+
+fn Picture.paint_green(self, village: Village) {
+  contest = village.contest
+  crowd = bystanders(village).filter(it => not it.is_aloft)
+  for it in crowd.filter(it => it.spot.1 > 0.0) { @sheet.paint(standing(village, it)) }
+  @draw(posts.far_post(contest), village)
+
+  // These are the very figures that were judged, and the bar is painted without any wobble.
+  for attempt in contest.attempts { @sheet.paint(attempt.figure) }
+  @draw(posts.near_post(contest), village)
+  @sheet.paint(posts.striped_bar(contest).inked(wobble: 0.0))
+
+  @draw(posts.birds(contest, village.seconds()), village)
+  for it in crowd.filter(it => it.spot.1 <= 0.0) { @sheet.paint(standing(village, it)) }
+}
