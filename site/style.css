@@ -33,3 +33,67 @@ canvas {
 }
 
 canvas.inviting { cursor: pointer }
+
+.caption {
+  margin: 0;
+  padding: 0 1rem;
+  font-size: clamp(1.1rem, 1.9vw, 1.55rem);
+  font-style: italic;
+  line-height: 1.3;
+  text-align: center;
+}
+
+.buttons {
+  display: flex;
+  flex-wrap: wrap;
+  align-items: center;
+  justify-content: center;
+  gap: 0.4rem;
+  padding: 0 0.75rem;
+  outline: none;
+}
+
+.hint, .facts { color: #6b6070; font-size: 0.9rem }
+
+/* A button is a wobbly outline, lightly colored in. */
+button {
+  --crayon: #c3c4cf;
+  --pressure: 30%;
+  --wax: color-mix(in srgb, var(--crayon) var(--pressure), transparent);
+  height: 2rem;
+  min-height: 0;
+  padding: 0 0.7rem;
+  border: 2px solid color-mix(in srgb, var(--crayon) 70%, var(--ink));
+  border-radius: 14px 7px 16px 8px / 8px 15px 7px 14px;
+  background: repeating-linear-gradient(130deg, var(--wax) 0 3px, transparent 4px 5px, var(--wax) 6px 7px);
+  box-shadow: none;
+  color: var(--ink);
+  font-size: 0.92rem;
+}
+
+button:nth-child(odd) { border-radius: 8px 15px 7px 14px / 14px 7px 16px 8px }
+button:hover:enabled { --pressure: 50%; rotate: -1.5deg }
+button.waiting, button[aria-pressed="true"]:enabled { --pressure: 65%; box-shadow: 0 0 0 2px var(--ink) }
+button.hurry { --crayon: #f3b922; font-weight: 700 }
+button.pause { min-width: 5.4rem }
+
+main > footer {
+  display: flex;
+  align-items: center;
+  justify-content: space-between;
+  width: min(100%, 66rem);
+  margin: 0 auto;
+}
+
+.pacing { flex: none }
+
+.facts {
+  display: flex;
+  flex-wrap: wrap;
+  margin: 0;
+  padding: 0 0.75rem;
+  list-style: none;
+}
+
+.facts li { margin: 0 }
+.facts li + li::before { content: "·"; margin: 0 0.55rem }

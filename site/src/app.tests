@@ -1,10 +1,122 @@
-import test_tabs { css, open_tab }
+import test_tabs { BrowserTab, becomes_true, css, open_blank_tab, wait }
 
 with test_tabs
 
-test "the sky is blue and the grass is green" {
-  tab = open_tab("/")
-  sky = tab.color_at(css("canvas"), 600, 60)
-  grass = tab.color_at(css("canvas"), 600, 400)
-  expect sky.b > sky.r and grass.g > grass.b
+fn open_village(address: Str = "/?seed=1") -> BrowserTab {
+  tab = open_blank_tab()
+  tab.set_frame_rate(4)
+  tab.visit(address)
+  tab
+}
+
+fn words(tab: BrowserTab, selector: Str) -> Text { tab.texts(css(selector)).join("|") }
+
+fn wait_for(tab: BrowserTab, selector: Str, expected: Str) {
+  for _ in 0..240 {
+    if words(tab, selector) == expected { return }
+    wait(250ms)
+  }
+
+  expect words(tab, selector) == expected
+}
+
+// Finds a spot on the green, given in centimeters from the foot of the bar, on the canvas.
+fn on_canvas(tab: BrowserTab, x: F64, y: F64) -> (F64, F64) {
+  scale = tab.bounding_box(css("canvas")).width / 1400.0
+  ((700.0 + x) * scale, (520.0 - y) * scale)
+}
+
+fn tap_green(tab: BrowserTab, x: F64, y: F64) {
+  (across, down) = on_canvas(tab, x, y)
+  tab.point_at(css("canvas"), across, down)
+  tab.pointer_down()
+  tab.pointer_up()
+}
+
+// Looks for the bar's red stripes, allowing for one to be hidden by the paper's grain.
+fn shows_bar_at(tab: BrowserTab, underside: F64) -> Bool {
+  reds = [-42.0, -14.0, 14.0, 42.0].count(x => {
+    (across, down) = on_canvas(tab, x, underside + 4.5)
+    color = tab.color_at(css("canvas"), across, down)
+    color.r > color.g + 50
+  })
+
+  reds >= 3
+}
+
+test "it opens on Grandmother winning the limbo" {
+  tab = open_village()
+  expect words(tab, ".facts li") == "June, year 1|0 ribbons"
+  wait(5s)
+  expect words(tab, ".caption")
+    == "Wilf has married Priya, and Grandmother wins the limbo, handbag and all."
+  wait(5s)
+  expect words(tab, ".facts li")
+    == "June, year 1|Record: Grandmother, 96 cm|1 ribbon|Grandmother set the record"
+  expect shows_bar_at(tab, 96)
+}
+
+test "tapping the postman twice gives him one go, and tapping the grass does nothing" {
+  set_time_limit(120s)
+  tab = open_village()
+  tap_green(tab, 0, -100)
+  expect words(tab, ".waiting") == ""
+  tap_green(tab, -585, 130)
+  tap_green(tab, -585, 130)
+  expect words(tab, ".waiting") == "Postman"
+  wait_for(tab, ".caption", "The postman leans back, and loses his letters.")
+  tab.click("Postman")
+
+  // By now the groom has come up by himself.
+  expect words(tab, ".waiting") == "Wilf"
+}
+
+test "a knock puts the bar on the grass, and the birds put it back" {
+  set_time_limit(120s)
+  tab = open_village()
+  tab.click("Tuba player")
+  wait_for(tab, ".caption", "Oom. Pah. Clonk.")
+  wait(1s)
+  expect shows_bar_at(tab, -46) and not shows_bar_at(tab, 96)
+  wait_for(tab, "#last-go", "Tuba player knocked it off")
+  wait(1s)
+  expect shows_bar_at(tab, 96) and words(tab, "#ribbons") == "2 ribbons"
+}
+
+test "hurrying stops at next summer's wedding, where the bar goes one notch lower" {
+  set_time_limit(180s)
+  tab = open_village()
+  tab.click("Hurry the year")
+  wait_for(tab, "#date", "December, year 1")
+  wait_for(tab, "#record", "Record: Grandmother, 68 cm")
+  expect tab.attribute("Hurry the year", "aria-pressed") == "false"
+
+  // That's three goes a day, two creepers, this morning's shopping and the record.
+  expect words(tab, "#date") == "June, year 2" and words(tab, "#ribbons") == "40 ribbons"
+  expect shows_bar_at(tab, 68) and not shows_bar_at(tab, 96)
+}
+
+test "pausing holds everything, until someone is sent" {
+  set_time_limit(120s)
+  tab = open_village()
+  tab.click("Hurry the year")
+  tab.click("Pause")
+  wait(20s)
+  expect words(tab, "#ribbons") == "0 ribbons" and tab.is_visible("Play")
+  tab.click("Dog")
+  wait(10s)
+  expect words(tab, "#ribbons") == "1 ribbon" and tab.is_visible("Pause")
+}
+
+test "someone who asks for less motion gets a still picture to start with" {
+  tab = open_blank_tab()
+  tab.set_reduced_motion(true)
+  tab.visit("/")
+  expect tab.is_visible("Play") and shows_bar_at(tab, 180)
+}
+
+test "any seed in the address makes a village" {
+  tab = open_village(address: "/?seed={each("geese", "-9223372036854775808")}")
+  wait(1s)
+  expect words(tab, "#date") == "June, year 1" and shows_bar_at(tab, 180)
 }

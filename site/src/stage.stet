@@ -20,7 +20,7 @@ fn animate(canvas: HTMLCanvasElement) {
     }
 
     if painted != playback.village.ticks {
-      picture.paint(playback.village, 1.0)
+      picture.paint(playback.village, playback.gloom)
       painted = playback.village.ticks
     }
 
@@ -46,7 +46,7 @@ pub view Stage() {
   <div class="stage">
     <canvas
       role="img"
-      aria-label="The village green"
+      aria-label="A limbo bar on a crayon village green, on a {playback.village.weather().name} day in {playback.village.month().title}"
       class.inviting={@is_over_someone}
       on.mount={await animate(element)}
       on.pointermove={@is_over_someone = pointed_at(event) is not none}

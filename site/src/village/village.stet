@@ -53,6 +53,8 @@ pub fn Village.year(self) -> Int { calendar.year_of(@day) }
 pub fn Village.weather(self) -> Weather { calendar.weather_on(@day, @seed) }
 pub fn Village.seconds(self) -> F64 { F64(@ticks) / F64(ticks_per_second) }
 
+pub fn Village.is_wedding_on(self) -> Bool { @month() == :june and @hour >= noon - head_start }
+
 // Everything that moves is redrawn in three slightly different ways, in turn.
 pub fn Village.version(self) -> Int { @ticks / 6 % 3 }
 
@@ -65,7 +67,7 @@ pub fn Village.pose_of(self, resident: Resident) -> Pose {
     stride: resident.stride,
     mood: if is_dozing { :serene } else { resident.mood },
     ripeness: resident.ripeness,
-    is_dressed_up: @month() == :june and @hour >= noon - head_start,
+    is_dressed_up: @is_wedding_on(),
   }
 }
 

@@ -1,0 +1,145 @@
+// The words under the picture.
+import ../cast/couples { couple_count }
+import ../crayon/sketch { in_cm }
+import ../rules/attempt { Attempt, course }
+import ../rules/bar { Notch }
+import ../rules/calendar { nightfall }
+import ../rules/cast { Who }
+import ../rules/contest { Ribbon }
+import ./village { Village }
+
+table trying(who: Who) -> Str {
+  :grandmother => "Grandmother passes beneath with her shopping, without looking."
+  :postman     => "The postman leans back, and loses his letters."
+  :geese       => "The geese go at it in formation."
+  :dog         => "The dog feels that he was built for this."
+  :first_wed   => "has a go, for better or for worse."
+  :second_wed  => "has just promised to share everything, and has a go too."
+  :tuba        => "The tuba player goes for a low note."
+  :vicar       => "The vicar leans back, and doesn't spill a drop."
+  :sunflowers  => "The sunflowers put on a spurt."
+  :girl        => "A small girl has a go, and so must her balloon."
+  :cow         => "The cow has been thinking about this all summer."
+  :scarecrow   => "The scarecrow has no backbone, which ought to help."
+  :hedgehog    => "The hedgehog won't go without his apples."
+  :fir         => "The fir tree tips back, baubles and all."
+  :snowman     => "The snowman makes a dash for it."
+  :sheep       => "The sheep saw everyone else doing it."
+  :hare        => "The hare has had the rules explained twice."
+  :cyclist     => "The major sees no reason to dismount."
+  :sun         => "Even the sun bends, and has a try."
+  :moon        => "The moon rolls onto its back, and has a quiet try."
+}
+
+table knocking(who: Who) -> Str? {
+  :postman  => "The postman delivers the bar to the grass."
+  :geese    => "There is always one goose."
+  :dog      => "It would have gone well, if he hadn't been so pleased about it."
+  :tuba     => "Oom. Pah. Clonk."
+  :vicar    => "The vicar says a word that isn't in the hymn book."
+  :girl     => "It was the balloon's fault."
+  :cow      => "The cow turns out to be cow-shaped."
+  :hedgehog => "That was one apple too many."
+  :fir      => "Timber!"
+  :snowman  => "A snowman can't be rushed. He'll have to melt a bit first."
+  :sheep    => "The sheep gets nervous, and fluffs it."
+  :sun      => "The sun rises a little too early."
+  else      => none
+}
+
+pub fn name_of(village: Village, who: Who) -> Text {
+  match who {
+    :first_wed => village.couple.0.title
+    :second_wed => village.couple.1.title
+    else => who.title
+  }
+}
+
+pub fn caption(village: Village) -> Text {
+  contest = village.contest
+  if contest.attempts.first_where(it => it.run.pace != :creeping) is some(attempt) {
+    return about_attempt(village, attempt)
+  }
+
+  if contest.record == 0 {
+    return "{marriage(village)}, and somebody has brought a limbo bar."
+  }
+
+  if contest.attempts.first() is some(attempt) { return about_creeper(attempt) }
+  if village.month() == :june { return "Nobody has the heart to take the bar down." }
+  if village.hour >= nightfall {
+    "Night falls, and the bar stays up."
+  } else {
+    "The bar waits for whoever comes next."
+  }
+}
+
+fn marriage(village: Village) -> Text {
+  (first, second) = village.couple
+  if village.year() <= couple_count { return "{first.title} has married {second.title}" }
+  "{first.title} and {second.title} have married all over again"
+}
+
+fn about_attempt(village: Village, attempt: Attempt) -> Text {
+  who = attempt.run.who
+  if who == :grandmother { return about_grandmother(village, attempt) }
+  match attempt.verdict {
+    :knocked => knocking(who) else "Clonk! Down comes the bar."
+    :went_over => "Over is not the same as under."
+    :cleared if who is :first_wed | :second_wed => "{name_of(village, who)} {trying(who)}"
+    :cleared => trying(who)
+  }
+}
+
+fn about_grandmother(village: Village, attempt: Attempt) -> Text {
+  if attempt.notch > village.contest.record {
+    feat = if attempt.notch == 1 {
+      "wins the limbo, handbag and all"
+    } else {
+      "goes one notch lower"
+    }
+
+    return "{marriage(village)}, and Grandmother {feat}."
+  }
+
+  if village.is_wedding_on() { return "Grandmother shows them how it's done." }
+  if village.answered == :snowman {
+    return "Grandmother goes by flatter than a puddle, without looking."
+  }
+
+  trying(:grandmother)
+}
+
+fn about_creeper(attempt: Attempt) -> Text {
+  match (attempt.run.who, attempt.step < course / 2) {
+    (:snowman, true) => "The snowman has a plan, and it will take a few days."
+    (:snowman, false) => "The snowman is managing it, by melting."
+    (_, true) => "The sunflowers have seen the bar, and are growing toward it."
+    (_, false) => "The sunflowers are growing backward at the knees."
+  }
+}
+
+pub fn outcome(village: Village, ribbon: Ribbon) -> Text {
+  result = match ribbon.verdict {
+    :cleared if ribbon.is_record => "set the record"
+    :cleared if ribbon.who == :grandmother => "went under, of course"
+    :cleared => "got under"
+    :went_over => "went over, which doesn't count"
+    :knocked => "knocked it off"
+  }
+
+  "{name_of(village, ribbon.who)} {result}"
+}
+
+// The later notches are so close that it takes decimals to tell them apart.
+pub fn height_in_words(notch: Notch) -> Text {
+  places = if notch < 12 { 0 } else if notch < 40 { 1 } else { 3 }
+  "{in_cm(bar.height(notch)).to_fixed(places)} cm"
+}
+
+expect [1, 2, 3, 12].map(notch => height_in_words(Notch(notch)))
+  == ["96 cm", "68 cm", "54 cm", "24.9 cm"]
+
+test "every new record reads differently from the one before" {
+  for notch in 1..=bar.last_notch { expect height_in_words(notch) != height_in_words(notch - 1) }
+}
