@@ -61,8 +61,8 @@ test "tapping the postman twice gives him one go, and tapping the grass does not
   tab = open_village()
   tap_green(tab, 0, -100)
   expect words(tab, ".waiting") == ""
-  tap_green(tab, -585, 130)
-  tap_green(tab, -585, 130)
+  tap_green(tab, -555, 130)
+  tap_green(tab, -555, 130)
   expect words(tab, ".waiting") == "Postman"
   wait_for(tab, ".caption", "The postman leans back, and loses his letters.")
   tab.click("Postman")

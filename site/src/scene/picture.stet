@@ -10,6 +10,8 @@ import ../village/village { Village }
 import ./crowd { bystanders, standing }
 import ./daylight { darkness, sunset }
 import ./posts
+import ./ribbons { ribbons }
+import ./wedding
 
 // The scenery takes thousands of strokes, so it's drawn once a day and kept.
 type Backdrop { day: Int, sky: Sheet, land: Sheet }
@@ -37,10 +39,12 @@ pub fn Picture.new(canvas: HTMLCanvasElement, pixels: Int, village: Village) -> 
 }
 
 fn backdrop(sheet: Sheet, village: Village) -> Backdrop {
+  var ground = land(village.month())
+  if village.month() == :june { ground.add(wedding.furniture()) }
   Backdrop {
     day: village.day,
     sky: sheet.overlay(sky.day_sky(village.weather(), village.month()).inked()),
-    land: sheet.overlay(land(village.month()).inked(wobble: 1.2)),
+    land: sheet.overlay(ground.inked(wobble: 1.2)),
   }
 }
 
@@ -58,6 +62,10 @@ pub fn Picture.paint(edit self, village: Village, gloom: F64) {
   @paint_land(village)
   @sheet.paint(windows(:yellow).inked(), opacity: dark)
   @paint_green(village)
+  if village.is_wedding_on() {
+    @sheet.paint(wedding.confetti(village.seconds()).inked(), opacity: 1.0 - darkness(village.hour))
+  }
+
   @sheet.dim(0.8 * dark)
   @sheet.lay(@grain)
 }
@@ -94,6 +102,7 @@ fn Picture.paint_green(self, village: Village) {
   @draw(posts.near_post(contest), village)
   @sheet.paint(posts.striped_bar(contest).inked(wobble: 0.0))
 
+  @draw(ribbons(contest.ribbons, village.seconds(), 0.0), village)
   @draw(posts.birds(contest, village.seconds()), village)
   for it in crowd.filter(it => it.spot.1 <= 0.0) { @sheet.paint(standing(village, it)) }
 }

@@ -6,7 +6,7 @@ import ../rules/contest { Contest, lifting_time }
 import ../rules/crayons { Crayon }
 
 pub const post_x = 67.0
-pub const post_top = 262.0
+pub const post_top = 338.0
 
 const fallen_level = -46.0
 

@@ -80,7 +80,7 @@ fn Resident.waypoint(self, goal: Spot) -> Spot {
 test "someone who walks home ends up standing still and facing the bar" {
   var postman = Resident { ..Resident(:postman), spot: places.starting_mark(:right) }
   for _ in 0..100 { postman.step_toward(places.home(:postman, :right)) }
-  expect postman.is_at((585, 42)) and postman.stride == 0.0 and postman.facing == :left
+  expect postman.is_at((555, 42)) and postman.stride == 0.0 and postman.facing == :left
 }
 
 test "the sun flies home over the bar, and not through it" {

@@ -1,0 +1,80 @@
+// A scribbled ribbon for every attempt. They fill the posts first, and then creep out along strings
+// from the tops of the posts to the trees.
+import ../crayon/curves { Spot, between, jitter }
+import ../crayon/sketch { Sketch }
+import ../rules/contest { Ribbon }
+import ./posts { post_top, post_x }
+
+const knots_per_post = 7
+const knots_per_string = 13
+
+pub fn ribbons(all: [Ribbon], seconds: F64, wind: F64) -> Sketch {
+  var sketch = Sketch()
+  for index in 2 * knots_per_post..min(all.size, 2 * knots_per_post + 2) {
+    sketch.curve(:brown, List.filled_by(9, i => on_string(side_of(index), F64(i) / 8.0)), width: 2)
+  }
+
+  for index, ribbon in all {
+    (x, y) = knot(index)
+
+    // Those on the posts stream outward, which keeps them clear of the bar.
+    angle = if index / 2 < knots_per_post { 1.35 * side_of(index) } else { wind }
+    flutter = (0.08 + 0.2 * wind) * (seconds * 3.0 + F64(index)).sin()
+    sketch.add(scribbled(ribbon, index).turned(angle + flutter).moved(x, y))
+  }
+
+  sketch
+}
+
+fn side_of(index: Int) -> F64 {
+  if index % 2 == 0 { -1.0 } else { 1.0 }
+}
+
+// Once the strings are full, each new lap of ribbons goes in the gaps of the laps before.
+pub fn knot(index: Int) -> Spot {
+  row = index / 2
+  if row < knots_per_post { return (side_of(index) * post_x, 146.0 + 25.0 * F64(row)) }
+
+  (lap, place) =
+    ((row - knots_per_post) / knots_per_string, (row - knots_per_post) % knots_per_string)
+  on_string(
+    side_of(index),
+    (F64(place + 1) + (0.53 * F64(lap)).floor_mod(1.0)) / F64(knots_per_string + 1),
+  )
+}
+
+fn on_string(side: F64, along: F64) -> Spot {
+  (x, y) = between((post_x, post_top), (650, 388), along)
+  (side * x, y - 70.0 * along * (1.0 - along))
+}
+
+// A clear run leaves curls, and a knock leaves a zigzag.
+fn scribbled(ribbon: Ribbon, index: Int) -> Sketch {
+  length = 58.0 + 10.0 * jitter(index, 1)
+  tail = if ribbon.verdict == :knocked { zigzag(length) } else { curls(length) }
+  crayon = ribbon.who.ribbon
+  var sketch = Sketch()
+  sketch.line(:white, tail, width: 7)
+  sketch.line(crayon, tail, width: 4.2)
+  sketch.shape(crayon, [(0, 0), (-12, 8), (-12, -7), (12, 8), (12, -7)])
+  if ribbon.is_record {
+    sketch.puff(:gold, 0, 0, 15, 15)
+    sketch.oval(crayon, 0, 0, 7, 7)
+  }
+
+  sketch
+}
+
+fn zigzag(length: F64) -> List<Spot> {
+  List.filled_by(
+    8,
+    i => (F64(min(i, 2)) * (if i % 2 == 0 { 4.0 } else { -4.0 }), -length * F64(i) / 7.0),
+  )
+}
+
+fn curls(length: F64) -> List<Spot> {
+  List.filled_by(27, i => {
+    angle = 0.7 * F64(i)
+    (8.0 * angle.sin(), -length * F64(i) / 26.0 + 6.5 * (angle.cos() - 1.0))
+  })
+}
