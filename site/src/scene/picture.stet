@@ -11,6 +11,7 @@ import ./crowd { bystanders, standing }
 import ./daylight { darkness, sunset }
 import ./posts
 import ./ribbons { ribbons }
+import ./signs
 import ./wedding
 
 // The scenery takes thousands of strokes, so it's drawn once a day and kept.
@@ -40,6 +41,7 @@ pub fn Picture.new(canvas: HTMLCanvasElement, pixels: Int, village: Village) -> 
 
 fn backdrop(sheet: Sheet, village: Village) -> Backdrop {
   var ground = land(village.month())
+  ground.add(signs.heading(village))
   if village.month() == :june { ground.add(wedding.furniture()) }
   Backdrop {
     day: village.day,
@@ -105,4 +107,6 @@ fn Picture.paint_green(self, village: Village) {
   @draw(ribbons(contest.ribbons, village.seconds(), 0.0), village)
   @draw(posts.birds(contest, village.seconds()), village)
   for it in crowd.filter(it => it.spot.1 <= 0.0) { @sheet.paint(standing(village, it)) }
+  @sheet.paint(signs.record_board(contest.record).inked(wobble: 0.5))
+  @draw(signs.clonk(contest.bar), village)
 }

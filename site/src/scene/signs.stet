@@ -1,0 +1,47 @@
+// The writing in the picture.
+import ../crayon/curves { ramp }
+import ../crayon/lettering { lettered }
+import ../crayon/sketch { Sketch }
+import ../rules/bar { Notch }
+import ../rules/contest { Bar }
+import ../village/story { height_in_words }
+import ../village/village { Village }
+
+// The first day has the title in the sky, and the others have their month.
+pub fn heading(village: Village) -> Sketch {
+  words = if village.day == 0 { "The bar stays up" } else { village.month().title }
+  var sketch = lettered(words, 40, [:white]).moved(2, -3)
+  sketch.add(lettered(words, 40, [:red, :purple, :blue, :pine, :orange]))
+  left = sketch.bounds().left
+  sketch.moved(-655.0 - left, 445)
+}
+
+pub fn record_board(record: Notch) -> Sketch {
+  var sketch = Sketch()
+  for x in [-60.0, 60.0] { sketch.line(:brown, [(1.15 * x, 0), (x, 40)], width: 7) }
+  sketch.box(:tan, -92, 14, 184, 90)
+  sketch.box(:white, -85, 20, 170, 78)
+  (title, holder, feat) = board_words(record)
+  sketch.add(lettered(title, 12, [:black]).moved(0, 79))
+  sketch.add(lettered(holder, 16, [:purple]).moved(0, 54))
+  sketch.add(lettered(feat, 18, [:red]).moved(0, 27))
+  sketch.turned(0.025).moved(0, -200)
+}
+
+fn board_words(record: Notch) -> (Text, Text, Text) {
+  if record == 0 { return ("Today", "Grand limbo", "All try!") }
+  ("Record", "Grandmother", height_in_words(record))
+}
+
+pub fn clonk(bar: Bar) -> Sketch {
+  :fallen(ticks) = bar else return Sketch()
+  size = ramp(F64(ticks), -1, 4) * ramp(F64(ticks), 42, 36)
+  if size == 0.0 { return Sketch() }
+  var sketch = Sketch()
+  sketch.puff(:yellow, 0, 14, 96, 40)
+  sketch.add(lettered("Clonk!", 29, [:red]).moved(4, 0))
+  sketch.scaled(size, size).turned(0.12).moved(0, 226)
+}
+
+expect board_words(2) == ("Record", "Grandmother", "68 cm")
+expect clonk(:up).inked().marks.is_empty() and not clonk(:fallen(9)).inked().marks.is_empty()
