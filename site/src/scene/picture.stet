@@ -12,6 +12,7 @@ import ./daylight { darkness, sunset }
 import ./posts
 import ./ribbons { ribbons }
 import ./signs
+import ./weather { clouds, flurry, wind }
 import ./wedding
 
 // The scenery takes thousands of strokes, so it's drawn once a day and kept.
@@ -64,12 +65,14 @@ pub fn Picture.paint(edit self, village: Village, gloom: F64) {
   @paint_land(village)
   @sheet.paint(windows(:yellow).inked(), opacity: dark)
   @paint_green(village)
-  if village.is_wedding_on() {
-    @sheet.paint(wedding.confetti(village.seconds()).inked(), opacity: 1.0 - darkness(village.hour))
-  }
-
+  @sheet.paint(in_the_air(village).inked(), opacity: 1.0 - darkness(village.hour))
   @sheet.dim(0.8 * dark)
   @sheet.lay(@grain)
+}
+
+fn in_the_air(village: Village) -> Sketch {
+  if village.is_wedding_on() { return wedding.confetti(village.seconds()) }
+  flurry(village.weather(), village.month().season, village.seconds())
 }
 
 fn Picture.draw(self, sketch: Sketch, village: Village) {
@@ -79,6 +82,7 @@ fn Picture.draw(self, sketch: Sketch, village: Village) {
 fn Picture.paint_sky(self, village: Village, gloom: F64) {
   dark = gloom * darkness(village.hour)
   @sheet.lay(@today.sky)
+  @draw(clouds(village.weather(), village.seconds()), village)
   @sheet.lay(@sunset, opacity: gloom * sunset(village.hour))
   @sheet.lay(@night, opacity: dark)
   @sheet.paint(sky.stars(village.seconds()).inked(), opacity: dark)
@@ -104,7 +108,7 @@ fn Picture.paint_green(self, village: Village) {
   @draw(posts.near_post(contest), village)
   @sheet.paint(posts.striped_bar(contest).inked(wobble: 0.0))
 
-  @draw(ribbons(contest.ribbons, village.seconds(), 0.0), village)
+  @draw(ribbons(contest.ribbons, village.seconds(), wind(village.weather())), village)
   @draw(posts.birds(contest, village.seconds()), village)
   for it in crowd.filter(it => it.spot.1 <= 0.0) { @sheet.paint(standing(village, it)) }
   @sheet.paint(signs.record_board(contest.record).inked(wobble: 0.5))

@@ -4,6 +4,7 @@ import ../crayon/curves { jitter }
 import ../crayon/sketch { Sketch }
 import ../rules/crayons { Crayon }
 import ../scenery/land { flower }
+import ./weather { drifted }
 
 const party_colors: List<Crayon> = [:red, :yellow, :pink, :white, :purple, :blue]
 
@@ -50,9 +51,8 @@ fn cake() -> Sketch {
 
 pub fn confetti(seconds: F64) -> Sketch {
   var sketch = Sketch()
-  for i in 0..70 {
-    x = 690.0 * jitter(i, 21) + 16.0 * (seconds * 1.5 + F64(i)).sin()
-    y = 520.0 - (370.0 * jitter(i, 22) + seconds * (52.0 + 14.0 * jitter(i, 23))).floor_mod(740.0)
+  for i in 0..110 {
+    (x, y) = drifted(i, (22.0 * jitter(i, 21), -55), seconds)
     spin = seconds * 4.0 + F64(i)
     sketch.line(
       party_colors[i % 6],
