@@ -105,6 +105,7 @@ fn Picture.paint_green(self, village: Village) {
 
   // These are the very figures that were judged, and the bar is painted without any wobble.
   for attempt in contest.attempts { @sheet.paint(attempt.figure) }
+  @sheet.paint(village.litter.sketch(village.ticks).inked())
   @draw(posts.near_post(contest), village)
   @sheet.paint(posts.striped_bar(contest).inked(wobble: 0.0))
 

@@ -14,6 +14,7 @@ import ../rules/cast { Who }
 import ../rules/contest { Contest, Ribbon }
 import ./limbo { next_frame }
 import ./line { Line }
+import ./litter { Litter }
 import ./places
 import ./program
 import ./resident { Resident }
@@ -30,6 +31,7 @@ pub type Village {
   pub readonly contest: Contest = Contest(),
   pub readonly residents: List<Resident> = [],
   pub readonly line: Line = Line(),
+  pub readonly litter: Litter = Litter(),
   // This is whoever has gone under the flattest since Grandmother last did.
   rival: Resident? = none,
   // This is the rival whom her latest go was an answer to.
@@ -99,6 +101,7 @@ pub fn Village.tick(edit self) {
   for index in reverse 0..@contest.attempts.size { @advance_attempt(index) }
   for index in 0..@residents.size { @walk(index) }
   @see_off_visitors()
+  @litter.sweep(@ticks)
 }
 
 // The clock waits for Grandmother at dawn and at the wedding, so no crowd can make her miss either.
@@ -203,11 +206,13 @@ fn Village.advance_attempt(edit self, index: Int) {
     runner.ripeness = max(runner.ripeness, frame.progress)
   }
 
-  sketch = frame.staged(portrait(who, frame.pose(@pose_of(runner)), @couple), runner.ripeness)
+  pose = frame.pose(@pose_of(runner))
+  sketch = frame.staged(portrait(who, pose, @couple), runner.ripeness)
   top = sketch.bounds().top
   runner.flattest = if @contest.attempts[index].step == 0 { top } else { min(runner.flattest, top) }
   runner.spot = frame.spot()
   @residents[at] = runner
+  if pose.lean > 0.9 { @litter.shake(who, (runner.spot.0, 0.55 * top), @ticks) }
 
   if @contest.advance(index, sketch.inked(version: @version())) is some(ribbon) {
     @react(ribbon, runner)
