@@ -72,8 +72,8 @@ button {
 }
 
 button:nth-child(odd) { border-radius: 8px 15px 7px 14px / 14px 7px 16px 8px }
-button:hover:enabled { --pressure: 50%; rotate: -1.5deg }
-button.waiting, button[aria-pressed="true"]:enabled { --pressure: 65%; box-shadow: 0 0 0 2px var(--ink) }
+button:hover:enabled { --pressure: 45%; rotate: -1.5deg }
+button.waiting, button[aria-pressed="true"]:enabled { --pressure: 45%; box-shadow: 0 0 0 2px var(--ink) }
 button.hurry { --crayon: #f3b922; font-weight: 700 }
 button.pause { min-width: 5.4rem }
 

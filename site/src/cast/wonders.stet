@@ -7,7 +7,7 @@ import ./pose { Pose, eye, face }
 
 pub fn sunflowers(pose: Pose) -> Sketch {
   var sketch = Sketch()
-  for (x, size) in [(64.0, 1.0), (4.0, 0.76), (-54.0, 0.54)] {
+  for (x, size) in [(64.0, 1.0), (10.0, 0.84), (-46.0, 0.68)] {
     sketch.add(sunflower(pose, size * mix(0.55, 1, ramp(pose.ripeness, 0, 0.35))).moved(x, 0))
   }
 

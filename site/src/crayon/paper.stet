@@ -70,7 +70,7 @@ pub fn Sheet.dim(self, amount: F64) {
   pen = @pen
   pen.global_alpha = amount
   pen.global_composite_operation = :multiply
-  pen.fill_style = "#8c92d6"
+  pen.fill_style = "#6f8fe0"
   pen.fill_rect(0, 0, width, height)
   pen.global_composite_operation = :source_over
 }

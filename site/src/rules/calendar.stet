@@ -5,8 +5,8 @@ pub const ticks_per_second = 30
 
 // These are times of day, in ticks since dawn.
 pub const noon = 230
-pub const dusk = 470
-pub const nightfall = 560
+pub const dusk = 520
+pub const nightfall = 600
 pub const day_length = 740
 
 pub type Hour = Int where 0 <= it <= day_length

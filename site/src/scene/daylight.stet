@@ -3,7 +3,7 @@ import ../crayon/curves { ramp }
 import ../rules/calendar { Hour, day_length, dusk, nightfall, noon }
 
 pub fn sunset(hour: Hour) -> F64 {
-  ramp(F64(hour), F64(dusk - 50), F64(dusk + 30)) + ramp(F64(hour), 100, 20)
+  ramp(F64(hour), F64(dusk - 30), F64(dusk + 40)) + ramp(F64(hour), 100, 20)
 }
 
 pub fn darkness(hour: Hour) -> F64 {

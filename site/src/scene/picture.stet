@@ -14,6 +14,7 @@ import ./ribbons { ribbons }
 import ./signs
 import ./weather { clouds, flurry, wind }
 import ./wedding
+import ../rules/cast
 
 // The scenery takes thousands of strokes, so it's drawn once a day and kept.
 type Backdrop { day: Int, sky: Sheet, land: Sheet }
@@ -63,10 +64,11 @@ pub fn Picture.paint(edit self, village: Village, gloom: F64) {
   dark = gloom * darkness(village.hour)
   @paint_sky(village, gloom)
   @paint_land(village)
-  @sheet.paint(windows(:yellow).inked(), opacity: dark)
+  @sheet.dim(0.6 * dark)
+  @paint_night_lights(village, dark)
   @paint_green(village)
   @sheet.paint(in_the_air(village).inked(), opacity: 1.0 - darkness(village.hour))
-  @sheet.dim(0.8 * dark)
+  @sheet.dim(0.2 * dark)
   @sheet.lay(@grain)
 }
 
@@ -85,10 +87,21 @@ fn Picture.paint_sky(self, village: Village, gloom: F64) {
   @draw(clouds(village.weather(), village.seconds()), village)
   @sheet.lay(@sunset, opacity: gloom * sunset(village.hour))
   @sheet.lay(@night, opacity: dark)
-  @sheet.paint(sky.stars(village.seconds()).inked(), opacity: dark)
-  for it in village.residents {
-    if it.is_aloft { @sheet.paint(standing(village, it)) }
+  @paint_if_aloft(village, :sun)
+}
+
+// These go on after most of the dimming, so that they shine.
+fn Picture.paint_night_lights(self, village: Village, dark: F64) {
+  if dark > 0.0 {
+    @sheet.paint(sky.stars(village.seconds()).inked(), opacity: dark)
+    @sheet.paint(windows(:yellow).inked(), opacity: dark)
   }
+
+  @paint_if_aloft(village, :moon)
+}
+
+fn Picture.paint_if_aloft(self, village: Village, who: cast.Who) {
+  if village.resident(who) is some(it) and it.is_aloft { @sheet.paint(standing(village, it)) }
 }
 
 // Each new month fades in over the last one at dawn.

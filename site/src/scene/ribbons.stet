@@ -44,8 +44,8 @@ pub fn knot(index: Int) -> Spot {
 }
 
 fn on_string(side: F64, along: F64) -> Spot {
-  (x, y) = between((post_x, post_top), (650, 388), along)
-  (side * x, y - 70.0 * along * (1.0 - along))
+  (x, y) = between((post_x, post_top), (650, 348), along)
+  (side * x, y - 50.0 * along * (1.0 - along))
 }
 
 // A clear run leaves curls, and a knock leaves a zigzag.

@@ -10,10 +10,10 @@ import ../village/village { Village }
 // The first day has the title in the sky, and the others have their month.
 pub fn heading(village: Village) -> Sketch {
   words = if village.day == 0 { "The bar stays up" } else { village.month().title }
-  var sketch = lettered(words, 40, [:white]).moved(2, -3)
-  sketch.add(lettered(words, 40, [:red, :purple, :blue, :pine, :orange]))
+  var sketch = lettered(words, 33, [:white]).moved(2, -3)
+  sketch.add(lettered(words, 33, [:red, :purple, :blue, :pine, :orange]))
   left = sketch.bounds().left
-  sketch.moved(-655.0 - left, 445)
+  sketch.moved(-655.0 - left, 455)
 }
 
 pub fn record_board(record: Notch) -> Sketch {

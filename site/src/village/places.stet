@@ -47,16 +47,16 @@ pub fn place_in_line(side: Side, rank: Int) -> Spot {
 
 // The sun and the moon cross from left to right, and the sun keeps lowest in December.
 pub fn in_the_sky(who: Who, month: Month, hour: Hour) -> Spot {
-  if who == :sun {
-    return on_arc(F64(hour) / F64(dusk + 110), 125.0 + 65.0 * (F64(Int(month)) * pi / 6.0).cos())
+  if who == :moon {
+    return on_arc(F64((hour - dusk - 30).floor_mod(day_length)) / 280.0, 350, 390)
   }
 
-  on_arc(F64((hour - dusk - 30).floor_mod(day_length)) / 340.0, 170)
+  on_arc(F64(hour) / F64(dusk + 110), 190, 305.0 + 75.0 * (F64(Int(month)) * pi / 6.0).cos())
 }
 
-fn on_arc(progress: F64, rise: F64) -> Spot {
+fn on_arc(progress: F64, low: F64, high: F64) -> Spot {
   across = min(progress, 1.0)
-  (mix(-wings, wings, across), 190.0 + rise * (pi * across).sin())
+  (mix(-wings, wings, across), mix(low, high, (pi * across).sin()))
 }
 
 test "no two of the cast ever share a place" {
