@@ -22,10 +22,13 @@ main {
   color: var(--ink);
 }
 
+/* The title is lettered in the picture, so this one is for screen readers and phones. */
+h1 { position: absolute; top: 0; margin: 0; clip-path: inset(50%) }
+
 /* The picture takes all the room that the words and the buttons leave. */
 canvas {
   display: block;
-  width: min(100%, (100dvh - 10.5rem) * 1400 / 740);
+  width: min(100%, max(36rem, (100dvh - 10rem) * 1400 / 740));
   aspect-ratio: 1400 / 740;
   margin: auto;
   touch-action: manipulation;
@@ -97,3 +100,18 @@ main > footer {
 
 .facts li { margin: 0 }
 .facts li + li::before { content: "·"; margin: 0 0.55rem }
+
+/* A phone shows the middle of the green, and the rest is a swipe away. */
+@media (max-width: 700px) and (orientation: portrait) {
+  main { justify-content: start; gap: 0.7rem }
+  h1 { position: static; clip-path: none; color: #9147b8; font-size: 1.4rem; text-align: center }
+  .stage { overflow-x: auto }
+  canvas { width: min(200vw, 860px); max-width: none }
+  .caption { display: grid; place-items: center; min-height: 2.6em }
+  .hint { width: 100%; text-align: center }
+  .senders { order: 1 }
+  main > footer { display: contents }
+  .facts { order: 2; justify-content: center; gap: 0 1rem }
+  .facts li + li::before { content: none }
+  button { height: 2.4rem }
+}

@@ -7,7 +7,7 @@ import ./village/story
 
 view Page() {
   <main class="light">
-    <h1 class="sr-only">"The Bar Stays Up"</h1>
+    <h1>"The Bar Stays Up"</h1>
     <Stage/>
     <p class="caption" role="status">
       if playback.speed == :hurrying {
@@ -25,7 +25,7 @@ view Page() {
 }
 
 view Senders() {
-  <div class="buttons" role="group" aria-label="Send someone at the bar" tabindex="-1">
+  <div class="buttons senders" role="group" aria-label="Send someone at the bar" tabindex="-1">
     <span class="hint">"Tap anyone to send them:"</span>
     for who in Who.all {
       if playback.village.resident(who) is none { continue }

@@ -120,3 +120,15 @@ test "any seed in the address makes a village" {
   wait(1s)
   expect words(tab, "#date") == "June, year 1" and shows_bar_at(tab, 180)
 }
+
+test "turning to a phone's shape while paused keeps the bar drawn, and in the middle" {
+  tab = open_village()
+  tab.click("Pause")
+  tab.resize(390, 800)
+  wait(1s)
+  box = tab.bounding_box(css("canvas"))
+  expect (box.x + box.width / 2.0).is_near(195, 10) and shows_bar_at(tab, 180)
+  expect not tab.overflows_horizontally(css("html"))
+  tap_green(tab, -205, -120)
+  expect words(tab, ".waiting") == "Dog"
+}

@@ -40,13 +40,25 @@ fn pointed_at(event: PointerEvent) -> Who? {
   who_is_at(playback.village, (event.x * scale - paper.width / 2.0, paper.top - event.y * scale))
 }
 
+// On a phone the picture is wider than the screen, and it starts with the bar in the middle.
+fn keep_centered(frame: HTMLElement) {
+  ResizeObserver(_ => frame.scroll_left = (frame.scroll_width - frame.client_width) / 2)
+    .observe(frame)
+}
+
 pub view Stage() {
   var is_over_someone = false
+  live day = "a {playback.village.weather().name} day in {playback.village.month().title}"
 
-  <div class="stage">
+  <div
+    class="stage"
+    role="img"
+    aria-label="A limbo bar on a crayon village green, on {@day}"
+    on.mount={keep_centered(element)}
+  >
+    // The buttons below do the same job for a keyboard.
     <canvas
-      role="img"
-      aria-label="A limbo bar on a crayon village green, on a {playback.village.weather().name} day in {playback.village.month().title}"
+      role="presentation"
       class.inviting={@is_over_someone}
       on.mount={await animate(element)}
       on.pointermove={@is_over_someone = pointed_at(event) is not none}

@@ -9,11 +9,17 @@ import ../village/village { Village }
 
 // The first day has the title in the sky, and the others have their month.
 pub fn heading(village: Village) -> Sketch {
-  words = if village.day == 0 { "The bar stays up" } else { village.month().title }
+  if village.day > 0 { return in_the_corner(village.month().title) }
+  var sketch = in_the_corner("The bar")
+  sketch.add(in_the_corner("stays up").moved(44, -46))
+  sketch
+}
+
+fn in_the_corner(words: Str) -> Sketch {
   var sketch = lettered(words, 33, [:white]).moved(2, -3)
   sketch.add(lettered(words, 33, [:red, :purple, :blue, :pine, :orange]))
   left = sketch.bounds().left
-  sketch.moved(-655.0 - left, 455)
+  sketch.moved(-655.0 - left, 460)
 }
 
 pub fn record_board(record: Notch) -> Sketch {
