@@ -1,6 +1,6 @@
 // The bar, whoever is going under it, the record and the ribbons. Nothing else can change them.
 import ./attempt { Attempt, Run, Side, Verdict, course }
-import ./bar { Notch, last_notch, touches }
+import ./bar { Notch, fits_beneath, last_notch, touches }
 import ./cast { Who }
 import ./figure { Figure }
 
@@ -44,6 +44,7 @@ pub fn Contest.find(self, who: Who) -> Int? {
 // Someone who is already creeping makes a dash from where they've got to.
 pub fn Contest.begin(edit self, run: Run) {
   proved require @is_open()
+  claim @attempts.any(attempt => attempt.run.who == run.who)
 
   if @attempts.find_where(attempt => attempt.run.who == run.who) is some(index) {
     @attempts[index].rush()
@@ -79,6 +80,21 @@ pub fn Contest.advance(edit self, index: Int, take drawing: Figure) -> Ribbon? {
     ribbon.verdict == :cleared and @record == @notch
   } else {
     @record == old @record
+  }
+
+  // A challenger's ribbon tells the truth, and it takes a touch to bring the bar down.
+  spec before = old @attempts[index]
+  claim if result is some(ribbon) and ribbon.who != :grandmother {
+    (ribbon.verdict == :cleared)
+        == (before.verdict == :cleared and fits_beneath(old drawing, @notch))
+      and (ribbon.verdict == :knocked)
+        == (before.verdict == :knocked or touches(old drawing, @notch))
+  }
+
+  claim if before.run.who != :grandmother and touches(old drawing, @notch) {
+    @bar is :fallen(_)
+  } else {
+    @bar == old @bar
   }
 
   is_touching = @attempts[index].advance(drawing)
