@@ -1,4 +1,4 @@
-import test_tabs { BrowserTab, becomes_true, css, open_blank_tab, wait }
+import test_tabs { BrowserTab, TestColor, becomes_true, css, open_blank_tab, wait }
 
 with test_tabs
 
@@ -33,15 +33,21 @@ fn tap_green(tab: BrowserTab, x: F64, y: F64) {
   tab.pointer_up()
 }
 
+fn color_on_green(tab: BrowserTab, x: F64, y: F64) -> TestColor {
+  (across, down) = on_canvas(tab, x, y)
+  tab.color_at(css("canvas"), across, down)
+}
+
 // Looks for the bar's red stripes, allowing for one to be hidden by the paper's grain.
 fn shows_bar_at(tab: BrowserTab, underside: F64) -> Bool {
-  reds = [-42.0, -14.0, 14.0, 42.0].count(x => {
-    (across, down) = on_canvas(tab, x, underside + 4.5)
-    color = tab.color_at(css("canvas"), across, down)
-    color.r > color.g + 50
-  })
+  stripes = [-42.0, -14.0, 14.0, 42.0].map(x => color_on_green(tab, x, underside + 4.5))
+  stripes.count(color => color.r > color.g + 50) >= 3
+}
 
-  reds >= 3
+// Only Grandmother and her ribbons are purple, near the posts. This looks along 40 cm.
+fn shows_purple(tab: BrowserTab, left: F64, y: F64) -> Bool {
+  colors = List.filled_by(20, i => color_on_green(tab, left + 2.0 * F64(i), y))
+  colors.count(color => color.b > color.r > color.g + 15) >= 4
 }
 
 test "it opens on Grandmother winning the limbo" {
@@ -131,4 +137,14 @@ test "turning to a phone's shape while paused keeps the bar drawn, and in the mi
   expect not tab.overflows_horizontally(css("html"))
   tap_green(tab, -205, -120)
   expect words(tab, ".waiting") == "Dog"
+}
+
+test "Grandmother is painted beneath the bar, and then her ribbon is painted on the post" {
+  set_time_limit(120s)
+  tab = open_village()
+  wait(5500ms)
+  expect shows_purple(tab, -20, 42) and shows_bar_at(tab, 96)
+  expect not shows_purple(tab, -20, 92) and not shows_purple(tab, -125, 138)
+  wait(5s)
+  expect not shows_purple(tab, -20, 42) and shows_purple(tab, -125, 138)
 }

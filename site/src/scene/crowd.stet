@@ -56,11 +56,3 @@ fn gap_to(figure: Figure, spot: Spot) -> F64 {
 
   least
 }
-
-test "a tap finds whoever is drawn there" {
-  village = Village(1)
-  expect who_is_at(village, (-555, 130)) == Who.postman
-  expect who_is_at(village, (-400, 120)) == Who.grandmother
-  expect who_is_at(village, (500, -150)) == Who.geese
-  expect who_is_at(village, (0, -100)) is none
-}

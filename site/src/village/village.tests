@@ -137,3 +137,13 @@ test "someone who is away for the season can't be sent" {
   village.send(:moon)
   expect village.line.in_order().is_empty()
 }
+
+test "after fifteen years she's fifteen notches down, and the creepers have always made it" {
+  set_time_limit(5m)
+  var village = Village(4)
+  goes = watch(edit village, 15 * 12)
+  expect village.contest.record == 15
+  expect goes.count(go => go.ribbon.who is :snowman | :sunflowers and go.ribbon.verdict == :cleared)
+    == 30
+  expect village.contest.ribbons.size == 12 * 3 + 2
+}
