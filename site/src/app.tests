@@ -50,7 +50,14 @@ fn shows_purple(tab: BrowserTab, left: F64, y: F64) -> Bool {
   colors.count(color => color.b > color.r > color.g + 15) >= 4
 }
 
+// Where the red crayon falls along the bottom line of the record board.
+fn board_line(tab: BrowserTab) -> List<Bool> {
+  colors = List.filled_by(30, i => color_on_green(tab, 3.0 * F64(i - 15), -168))
+  colors.map(color => color.r > color.g + 50)
+}
+
 test "it opens on Grandmother winning the limbo" {
+  set_time_limit(120s)
   tab = open_village()
   expect words(tab, ".facts li") == "June, year 1|0 ribbons"
   wait(5s)
@@ -90,8 +97,10 @@ test "a knock puts the bar on the grass, and the birds put it back" {
 }
 
 test "hurrying stops at next summer's wedding, where the bar goes one notch lower" {
-  set_time_limit(180s)
+  set_time_limit(5m)
   tab = open_village()
+  wait_for(tab, "#record", "Record: Grandmother, 96 cm")
+  first_board = board_line(tab)
   tab.click("Hurry the year")
   wait_for(tab, "#date", "December, year 1")
   wait_for(tab, "#record", "Record: Grandmother, 68 cm")
@@ -100,6 +109,10 @@ test "hurrying stops at next summer's wedding, where the bar goes one notch lowe
   // That's three goes a day, two creepers, this morning's shopping and the record.
   expect words(tab, "#date") == "June, year 2" and words(tab, "#ribbons") == "40 ribbons"
   expect shows_bar_at(tab, 68) and not shows_bar_at(tab, 96)
+
+  // A fleck of confetti could change two of these, so it takes more to show a new number.
+  second_board = board_line(tab)
+  expect List.filled_by(30, i => i).count(i => first_board[i] != second_board[i]) > 2
 }
 
 test "pausing holds everything, until someone is sent" {
@@ -128,6 +141,7 @@ test "any seed in the address makes a village" {
 }
 
 test "turning to a phone's shape while paused keeps the bar drawn, and in the middle" {
+  set_time_limit(120s)
   tab = open_village()
   tab.click("Pause")
   tab.resize(390, 800)
