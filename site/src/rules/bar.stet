@@ -1,5 +1,6 @@
 // Where the bar is, and what it means to touch it or to fit beneath it.
 import ./figure { Figure, Mark, Point, Radius, farthest }
+import ./fill { all_or_none_is_covered, covers }
 import ./zone { Zone, taller_zone_is_crossed_too }
 
 pub const half_length = 76_000
@@ -45,9 +46,12 @@ fn enters(mark: Mark, zone: Zone) -> Bool {
   false
 }
 
+// A shape whose outline misses the bar colors in all of the bar or none, so one spot settles that.
 pub fn touches(figure: Figure, notch: Notch) -> Bool {
-  figure.marks.any(mark => enters(mark, on_bar(notch, mark.radius)))
+  figure.marks.any(mark => enters(mark, on_bar(notch, mark.radius)) or covers(mark, middle(notch)))
 }
+
+fn middle(notch: Notch) -> Point { Point { x: 0, y: height(notch) } }
 
 // Whether all of the figure that's between the bar's ends is lower than the bar.
 pub fn fits_beneath(figure: Figure, notch: Notch) -> Bool {
@@ -83,6 +87,12 @@ pub proof fn what_fits_does_not_touch(figure: Figure, notch: Notch) {
         mark.point_after(i),
       )
     }
+  }
+
+  prove every mark in figure.marks {
+    if not enters(mark, on_or_over_bar(notch, mark.radius)) { not covers(mark, middle(notch)) }
+  } by {
+    all_or_none_is_covered(mark, on_or_over_bar(notch, mark.radius), middle(notch), middle(notch))
   }
 }
 

@@ -33,6 +33,27 @@ test "the edge that closes a shape can touch the bar" {
   expect touches(drawn(corners, style: :shape), 1)
 }
 
+const around_the_bar: List<(Coordinate, Coordinate)> = [
+  (-200_000, -9_000), (200_000, -9_000), (200_000, 300_000), (-200_000, 300_000),
+]
+
+test "a shape that covers the whole bar touches it, whichever way round it's drawn" {
+  notch: Notch = each(0, 1, 3, last_notch)
+  corners = each(around_the_bar, around_the_bar.reversed(), around_the_bar + around_the_bar)
+  blanket = drawn(corners, style: each(Style.shape, Style.patch))
+  expect touches(blanket, notch) and not fits_beneath(blanket, notch)
+}
+
+test "a hoop around the bar doesn't touch it, and nor does a filled arch over it" {
+  expect not touches(drawn(around_the_bar + [around_the_bar[0]]), 1)
+
+  arch: List<(Coordinate, Coordinate)> = [
+    (-200_000, 0), (-200_000, 300_000), (200_000, 300_000), (200_000, 0),
+    (100_000, 0), (100_000, 200_000), (-100_000, 200_000), (-100_000, 0),
+  ]
+  expect not touches(drawn(arch, style: :shape), 1)
+}
+
 test "pressing lowers only what's in the way" {
   expect pressed_under(stick(140_000), 1) == stick(94_999)
   expect pressed_under(stick(50_000), 1) == stick(50_000)

@@ -1,10 +1,14 @@
 // Whether a straight stroke passes through a rectangle, worked out exactly.
 import ./figure { Point, farthest }
 
-type Edge = Int where -2 * farthest <= it <= 2 * farthest
+pub type Edge = Int where -2 * farthest <= it <= 2 * farthest
 
 // A zone includes its edges.
 pub data Zone { left: Edge, right: Edge, bottom: Edge, top: Edge }
+
+pub fn Zone.has(self, spot: Point) -> Bool {
+  @left <= spot.x <= @right and @bottom <= spot.y <= @top
+}
 
 pub fn Zone.is_crossed(self, from: Point, to: Point) -> Bool {
   claim if @left <= from.x <= @right and @bottom <= from.y <= @top { result }
@@ -29,7 +33,7 @@ fn Zone.is_to_one_side(self, from: Point, to: Point) -> Bool {
 }
 
 // This is positive to the left of the stroke, negative to its right, and zero in line with it.
-fn side_of(from: Point, to: Point, x: Edge, y: Edge) -> Int {
+pub fn side_of(from: Point, to: Point, x: Edge, y: Edge) -> Int {
   (to.x - from.x) * (y - from.y) - (to.y - from.y) * (x - from.x)
 }
 
@@ -50,4 +54,19 @@ pub proof fn no_spot_is_missed(zone: Zone, from: Point, to: Point, part: Int, wh
 pub proof fn taller_zone_is_crossed_too(zone: Zone, top: Edge, from: Point, to: Point) {
   require zone.bottom <= zone.top <= top
   claim if zone.is_crossed(from, to) { Zone { ..zone, top }.is_crossed(from, to) }
+}
+
+// A stroke that misses a zone goes over every spot of it that it passes, or else under every one.
+pub proof fn missed_zone_is_to_one_side(zone: Zone, from: Point, to: Point, spot: Point) {
+  require not zone.is_crossed(from, to)
+
+  spec side = side_of(from, to, spot.x, spot.y)
+  claim if zone.has(spot) and min(from.x, to.x) <= spot.x <= max(from.x, to.x) and from.x != to.x {
+    side != 0 and (side < 0) == (goes_over(zone, from, to) == (from.x < to.x))
+  }
+}
+
+spec fn goes_over(zone: Zone, from: Point, to: Point) -> Bool {
+  if zone.is_out_of_reach(from, to) { return from.y > zone.top }
+  (side_of(from, to, zone.left, zone.top) < 0) == (from.x < to.x)
 }
