@@ -3,6 +3,8 @@ import ./figure { Figure, Mark, Point, Radius, farthest }
 import ./fill { all_or_none_is_covered, covers }
 import ./zone { Zone, taller_zone_is_crossed_too }
 
+part contact
+
 pub const half_length = 76_000
 pub const thickness = 9_000
 pub const last_notch = 9_999
@@ -32,7 +34,7 @@ fn on_bar(notch: Notch, radius: Radius) -> Zone {
 }
 
 fn on_or_over_bar(notch: Notch, radius: Radius) -> Zone {
-  Zone { ..on_bar(notch, radius), top: farthest }
+  Zone { ..on_bar(notch, radius), top: farthest + radius }
 }
 
 fn enters(mark: Mark, zone: Zone) -> Bool {
@@ -82,7 +84,7 @@ pub proof fn what_fits_does_not_touch(figure: Figure, notch: Notch) {
     } by {
       taller_zone_is_crossed_too(
         on_bar(notch, mark.radius),
-        farthest,
+        farthest + mark.radius,
         mark.points[i],
         mark.point_after(i),
       )
@@ -100,6 +102,7 @@ pub proof fn what_fits_does_not_touch(figure: Figure, notch: Notch) {
 pub fn pressed_under(figure: Figure, notch: Notch) -> Figure {
   claim fits_beneath(result, notch)
   claim result.marks.size == figure.marks.size
+  claim if fits_beneath(figure, notch) { result == figure }
 
   Figure { marks: figure.marks.map(mark => pressed_mark(mark, notch)) }
 }
@@ -107,6 +110,7 @@ pub fn pressed_under(figure: Figure, notch: Notch) -> Figure {
 fn pressed_mark(mark: Mark, notch: Notch) -> Mark {
   claim not enters(result, on_or_over_bar(notch, result.radius))
   claim result.points.size == mark.points.size
+  claim enters(mark, on_or_over_bar(notch, mark.radius)) or result == mark
 
   if not enters(mark, on_or_over_bar(notch, mark.radius)) { return mark }
   ceiling = height(notch) - mark.radius - 1

@@ -15,6 +15,14 @@ test "the thickness of the crayon counts" {
   expect touches(stick(95_000), 1) and not fits_beneath(stick(95_000), 1)
 }
 
+test "at every notch, a stick that reaches the bar touches it, and a shorter one fits" {
+  for notch in 0..=last_notch {
+    (reaching, shorter) = (stick(height(notch) - 1_000), stick(height(notch) - 1_001))
+    expect touches(reaching, notch) and not fits_beneath(reaching, notch)
+    expect fits_beneath(shorter, notch) and not touches(shorter, notch)
+  }
+}
+
 test "something over the bar neither touches nor fits" {
   leaper = stick(150_000, bottom: 106_001)
   expect not touches(leaper, 1) and not fits_beneath(leaper, 1)

@@ -25,6 +25,11 @@ pub data Figure { marks: List<Mark> = [] }
 // Where the crayon goes from a point. At the end a line stays put, and a shape closes up.
 pub fn Mark.point_after(self, index: Int) -> Point {
   require 0 <= index < @points.size
+  claim if @style is :shape | :patch {
+    result == @points[(index + 1) % @points.size]
+  } else {
+    result == @points[min(index + 1, @points.size - 1)]
+  }
 
   if index + 1 < @points.size { return @points[index + 1] }
   if @style is :shape | :patch { @points[0] } else { @points[index] }

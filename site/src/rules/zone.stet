@@ -37,19 +37,68 @@ pub fn side_of(from: Point, to: Point, x: Edge, y: Edge) -> Int {
   (to.x - from.x) * (y - from.y) - (to.y - from.y) * (x - from.x)
 }
 
-// Whether the spot that's `part / whole` of the way along a stroke is in the zone.
-spec fn holds_spot(zone: Zone, from: Point, to: Point, part: Int, whole: Int) -> Bool {
+// How far along a stroke something is.
+pub spec data Fraction { part: Int, whole: Int }
+
+// Whether the spot that's this far along a stroke is in the zone.
+pub spec fn holds_spot(zone: Zone, from: Point, to: Point, along: Fraction) -> Bool {
+  (part, whole) = (along.part, along.whole)
   x = from.x * whole + (to.x - from.x) * part
   y = from.y * whole + (to.y - from.y) * part
-  zone.left * whole <= x <= zone.right * whole and zone.bottom * whole <= y <= zone.top * whole
+  0 <= part <= whole
+    and whole > 0
+    and zone.left * whole <= x <= zone.right * whole
+    and zone.bottom * whole <= y <= zone.top * whole
 }
 
 // No stroke slips through a zone unnoticed, even if both its ends are outside.
-pub proof fn no_spot_is_missed(zone: Zone, from: Point, to: Point, part: Int, whole: Int) {
-  require 0 <= part <= whole and whole > 0
-  require holds_spot(zone, from, to, part, whole)
+pub proof fn no_spot_is_missed(zone: Zone, from: Point, to: Point, along: Fraction) {
+  require holds_spot(zone, from, to, along)
   claim zone.is_crossed(from, to)
 }
+
+// Nor is a stroke said to cross a zone unless some spot of it is inside.
+pub proof fn no_crossing_is_made_up(zone: Zone, from: Point, to: Point) {
+  require zone.left <= zone.right and zone.bottom <= zone.top and zone.is_crossed(from, to)
+  claim holds_spot(zone, from, to, way_in(zone, from, to))
+
+  along = way_in(zone, from, to)
+  across = arrival(from.x, to.x, zone.left, zone.right)
+  up = arrival(from.y, to.y, zone.bottom, zone.top)
+  prove is_no_later(across, departure(from.y, to.y, zone.bottom, zone.top))
+  prove is_no_later(up, departure(from.x, to.x, zone.left, zone.right))
+  is_inside_meanwhile(from.x, to.x, zone.left, zone.right, along)
+  is_inside_meanwhile(from.y, to.y, zone.bottom, zone.top, along)
+}
+
+proof fn is_inside_meanwhile(from: Int, to: Int, low: Int, high: Int, along: Fraction) {
+  require low <= high and max(from, to) >= low and min(from, to) <= high
+  require along.part >= 0 and along.whole > 0
+  require is_no_later(arrival(from, to, low, high), along)
+  require is_no_later(along, departure(from, to, low, high))
+  claim low * along.whole <= from * along.whole + (to - from) * along.part <= high * along.whole
+}
+
+// A stroke is in a zone as soon as it has come both far enough across and far enough up.
+pub spec fn way_in(zone: Zone, from: Point, to: Point) -> Fraction {
+  across = arrival(from.x, to.x, zone.left, zone.right)
+  up = arrival(from.y, to.y, zone.bottom, zone.top)
+  if is_no_later(up, across) { across } else { up }
+}
+
+spec fn arrival(from: Int, to: Int, low: Int, high: Int) -> Fraction {
+  if from < low { return Fraction { part: low - from, whole: to - from } }
+  if from > high { return Fraction { part: from - high, whole: from - to } }
+  Fraction { part: 0, whole: 1 }
+}
+
+spec fn departure(from: Int, to: Int, low: Int, high: Int) -> Fraction {
+  if from < to { return Fraction { part: high - from, whole: to - from } }
+  if from > to { return Fraction { part: from - low, whole: from - to } }
+  Fraction { part: 1, whole: 1 }
+}
+
+spec fn is_no_later(a: Fraction, b: Fraction) -> Bool { a.part * b.whole <= b.part * a.whole }
 
 pub proof fn taller_zone_is_crossed_too(zone: Zone, top: Edge, from: Point, to: Point) {
   require zone.bottom <= zone.top <= top
