@@ -54,13 +54,13 @@ pub fn Contest.begin(edit self, run: Run) {
 }
 
 // The bar only ever goes down for Grandmother.
-pub fn Contest.begin_record(edit self, from: Side) {
+pub fn Contest.begin_record(edit self, from: Side, aim: u8 = 90) {
   proved require @is_open() and @attempts.is_empty()
   claim @notch == min(old @record + 1, last_notch)
   claim @attempts.size == 1 and @attempts[0].run.who == :grandmother
 
   @notch = min(@record + 1, last_notch)
-  @attempts.push(Attempt(Run { who: :grandmother, from, pace: :stately }, @notch))
+  @attempts.push(Attempt(Run { who: :grandmother, from, pace: :stately, aim }, @notch))
 }
 
 // Moves an attempt on by one frame, and returns its ribbon if that was the last.

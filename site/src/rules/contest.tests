@@ -6,6 +6,9 @@ fn go_through(edit contest: Contest, drawing: Figure) -> Ribbon {
   }
 }
 
+// A contest as it stands once Grandmother has set this record, but with no ribbons.
+pub fn contest_at(notch: Notch) -> Contest { Contest { notch, record: notch } }
+
 fn after_first_wedding() -> Contest {
   var contest = Contest()
   contest.begin_record(:left)

@@ -152,10 +152,11 @@ fn Village.start_grandmother(edit self, from: Side) {
 
   if @month() == :june and @hour == noon {
     if not @contest.attempts.is_empty() { return }
-    @contest.begin_record(from)
+    @contest.begin_record(from, aim: @grandmothers_aim(90))
+    @answered = @rival.take()?.who
     @hour += 1
   } else if @hour == day_length or not @is_grandmother_due(head_start) {
-    @contest.begin(Run { who: :grandmother, from, aim: @grandmothers_aim() })
+    @contest.begin(Run { who: :grandmother, from, aim: @grandmothers_aim(84) })
     @answered = @rival.take()?.who
     if @hour == day_length { @begin_day() }
   }
@@ -164,9 +165,9 @@ fn Village.start_grandmother(edit self, from: Side) {
 }
 
 // However flat her rival went, she goes flatter.
-fn Village.grandmothers_aim(self) -> u8 {
-  rival = @rival else return 84
-  u8((72.0 * rival.flattest / in_cm(bar.height(@contest.notch))).to_int_clamped(0, 84))
+fn Village.grandmothers_aim(self, usual: u8) -> u8 {
+  rival = @rival else return usual
+  u8((72.0 * rival.flattest / in_cm(bar.height(@contest.notch))).to_int_clamped(0, usual))
 }
 
 fn Village.begin_day(edit self) {

@@ -1,9 +1,24 @@
+import ../rules/bar { Notch }
+import ../rules/contest { contest_at }
 import ../rules/figure { Figure }
 
 // A finished attempt. `top` is the highest that any of its wax came between the bar's ends.
-data Go { ribbon: Ribbon, began: Int, began_at: Hour, ended: Int, top: Int }
+data Go {
+  ribbon: Ribbon,
+  began: Int,
+  began_at: Hour,
+  ended: Int,
+  first_tick: Int,
+  last_tick: Int,
+  top: Int,
+}
 
-data Tap { after: u8, who: Who }
+pub data Tap { after: u8, who: Who }
+
+// A village whose opening wedding takes the bar down to this notch, to save waiting years for it.
+pub fn village_at(notch: Notch, seed: Int) -> Village {
+  Village { ..Village(seed), contest: contest_at(notch - 1) }
+}
 
 fn top_between_posts(figure: Figure) -> Int {
   var top = 0
@@ -18,7 +33,7 @@ fn top_between_posts(figure: Figure) -> Int {
 
 // Watches until a day dawns, making the taps over and over, and notes each attempt.
 fn watch(edit village: Village, until: Int, taps: [Tap] = []) -> List<Go> {
-  var goes = List<Go>(), starts = Map<Who, (Int, Hour)>(), tops = Map<Who, Int>()
+  var goes = List<Go>(), starts = Map<Who, (Int, Hour, Int)>(), tops = Map<Who, Int>()
   var taps_made = 0, waited = 0
   while village.day < until {
     expect village.ticks < 2000 * until
@@ -34,18 +49,20 @@ fn watch(edit village: Village, until: Int, taps: [Tap] = []) -> List<Go> {
     expect_bystanders_keep_away(village)
     for attempt in village.contest.attempts {
       who = attempt.run.who
-      if not starts.has(who) { starts[who] = (village.day, village.hour) }
+      if not starts.has(who) { starts[who] = (village.day, village.hour, village.ticks) }
       tops[who] = max(tops.get(who) else 0, top_between_posts(attempt.figure))
     }
 
     for who in before.filter(who => village.contest.find(who) is none) {
       ribbon = village.contest.ribbons.last_where(it => it.who == who) else panic("no ribbon")
-      (began, began_at) = starts.swap_remove(who) else panic("no start")
+      (began, began_at, first_tick) = starts.swap_remove(who) else panic("no start")
       goes.push(Go {
         ribbon,
         began,
         began_at,
         ended: village.day,
+        first_tick,
+        last_tick: village.ticks,
         top: tops.swap_remove(who) else 0,
       })
     }
@@ -94,16 +111,57 @@ test "Grandmother goes flatter than anyone who has cleared the bar since her las
   }
 }
 
+// For each go of Grandmother's, how much flatter it was than the best since her last one began.
+fn her_margins(goes: [Go]) -> List<Int> {
+  var margins = List<Int>(), last_start = 0
+  for hers in goes.filter(go => go.ribbon.who == :grandmother) {
+    rivals = goes.filter(go => {
+      go.ribbon.who != :grandmother
+        and go.ribbon.verdict == :cleared
+        and last_start <= go.last_tick < hers.first_tick
+    })
+
+    if rivals.map(go => go.top).min() is some(best) { margins.push(best - hers.top) }
+    last_start = hers.first_tick
+  }
+
+  margins
+}
+
+pub fn random_taps(seed: Int, longest_wait: u8) -> List<Tap> {
+  var dice = random.new(seed)
+  List.filled_by(60, _ => Tap {
+    after: u8(dice.below(1 + Int(longest_wait))),
+    who: Who.all[dice.below(Who.all.size)],
+  })
+}
+
+test "she goes flatter by a centimeter or more, through three weddings, tapped or not" {
+  set_time_limit(5m)
+  seed = each(1..=3)
+  var village = Village(seed)
+  taps: List<Tap> = if each(false, true) { random_taps(seed, 200) } else { [] }
+  margins = her_margins(watch(edit village, 25, taps: taps))
+  expect margins.size > 10 and margins.all(margin => margin > 1_000)
+}
+
+test "at a wedding she goes flatter than the dog, who was sent that morning" {
+  set_time_limit(120s)
+  var village = Village(2)
+  _ = watch(edit village, 12)
+  village.send(:dog)
+  goes = watch(edit village, 13)
+  dog = first_go(goes, :dog)
+  record = goes.first_where(go => go.ribbon.is_record) else panic("no record")
+  expect dog.ribbon.verdict == :cleared and dog.last_tick < record.first_tick
+  expect record.top < dog.top - 1_000
+}
+
 test "whoever is tapped, the rules hold and Grandmother misses no morning and no wedding" {
   set_time_limit(5m)
   seed = each(0..4)
-  var dice = random.new(seed), village = Village(seed)
-  taps = List.filled_by(60, _ => Tap {
-    after: u8(dice.below(1 + 80 * seed)),
-    who: Who.all[dice.below(Who.all.size)],
-  })
-
-  goes = watch(edit village, 13, taps: taps)
+  var village = Village(seed)
+  goes = watch(edit village, 13, taps: random_taps(seed, u8(80 * seed)))
   for go in goes {
     if go.ribbon.verdict == :cleared { expect 0 < go.top < bar.height(go.ribbon.notch) }
   }
