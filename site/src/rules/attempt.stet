@@ -2,6 +2,7 @@
 import ./bar { Notch, fits_beneath, pressed_under, touches, what_fits_does_not_touch }
 import ./cast { Who }
 import ./figure { Figure }
+import ./flatness { Level, pressed_below, sky_high, stays_below, top_between_ends }
 
 // The way from one side of the bar to the other has this many steps.
 pub const course = 1680
@@ -44,13 +45,17 @@ pub type Attempt {
   pub readonly figure: Figure,
   // This is how it has gone so far.
   pub readonly verdict: Verdict,
+  // This is the highest that they've been between the bar's ends.
+  pub readonly top: Level,
+  // This is the top that Grandmother has to beat. It doesn't bind anyone else.
+  pub readonly to_beat: Level,
 }
   claim if @verdict == :cleared { fits_beneath(@figure, @notch) }
   claim if touches(@figure, @notch) { @verdict == :knocked }
-  claim if @run.who == :grandmother { @verdict == :cleared }
+  claim if @run.who == :grandmother { @verdict == :cleared and stays_below(@figure, @to_beat) }
 
-pub fn Attempt.new(run: Run, notch: Notch) -> Attempt {
-  Attempt { run, notch, step: 0, figure: Figure {}, verdict: :cleared }
+pub fn Attempt.new(run: Run, notch: Notch, to_beat: Level = sky_high) -> Attempt {
+  Attempt { run, notch, step: 0, figure: Figure {}, verdict: :cleared, top: 0, to_beat }
 }
 
 pub fn Attempt.next_step(self) -> Step { min(@step + @run.pace.stride, course) }
@@ -62,17 +67,19 @@ pub fn Attempt.advance(edit self, take drawing: Figure) -> Bool {
   claim result == touches(@figure, @notch)
   claim @run == old @run and @notch == old @notch and @step == old @next_step()
   claim if @run.who != :grandmother { @figure == old drawing }
+  claim @top == max(old @top, top_between_ends(@figure)) and @to_beat == old @to_beat
 
   // It stays clear for just as long as every frame fits, and only a touch is ever a knock.
   claim (@verdict == :cleared) == (old @verdict == :cleared and fits_beneath(@figure, @notch))
   claim (@verdict == :knocked) == (old @verdict == :knocked or result)
 
-  figure = if @run.who == :grandmother { pressed_under(drawing, @notch) } else { drawing }
+  figure = if @run.who == :grandmother { pressed_under(pressed_below(drawing, @to_beat), @notch) } else { drawing }
   proof what_fits_does_not_touch(figure, @notch)
   fits = fits_beneath(figure, @notch)
   is_touching = not fits and touches(figure, @notch)
 
   @step = @next_step()
+  @top = max(@top, top_between_ends(figure))
   @figure = figure
   if is_touching {
     @verdict = :knocked

@@ -1,6 +1,7 @@
 // Where the bar is, and what it means to touch it or to fit beneath it.
 import ./figure { Figure, Mark, Point, Radius, farthest }
 import ./fill { all_or_none_is_covered, covers }
+import ./flatness { Level, ironed, mark_stays_below, stays_below }
 import ./zone { Zone, taller_zone_is_crossed_too }
 
 part contact
@@ -103,6 +104,7 @@ pub fn pressed_under(figure: Figure, notch: Notch) -> Figure {
   claim fits_beneath(result, notch)
   claim result.marks.size == figure.marks.size
   claim if fits_beneath(figure, notch) { result == figure }
+  claim every level: Level { if stays_below(figure, level) { stays_below(result, level) } }
 
   Figure { marks: figure.marks.map(mark => pressed_mark(mark, notch)) }
 }
@@ -111,8 +113,8 @@ fn pressed_mark(mark: Mark, notch: Notch) -> Mark {
   claim not enters(result, on_or_over_bar(notch, result.radius))
   claim result.points.size == mark.points.size
   claim enters(mark, on_or_over_bar(notch, mark.radius)) or result == mark
+  claim every level: Level { if mark_stays_below(mark, level) { mark_stays_below(result, level) } }
 
   if not enters(mark, on_or_over_bar(notch, mark.radius)) { return mark }
-  ceiling = height(notch) - mark.radius - 1
-  Mark { ..mark, points: mark.points.map(point => Point { x: point.x, y: min(point.y, ceiling) }) }
+  ironed(mark, height(notch))
 }

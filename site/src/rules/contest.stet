@@ -3,6 +3,7 @@ import ./attempt { Attempt, Run, Side, Verdict, course }
 import ./bar { Notch, fits_beneath, last_notch, touches }
 import ./cast { Who }
 import ./figure { Figure }
+import ./flatness { Level, sky_high, top_between_ends }
 
 // The birds take this many ticks to put the bar back.
 pub const lifting_time = 26
@@ -19,6 +20,8 @@ pub type Contest {
   pub readonly bar: Bar = :up,
   pub readonly attempts: List<Attempt> = [],
   pub readonly ribbons: List<Ribbon> = [],
+  // The top of whoever has cleared the bar flattest since Grandmother last set off.
+  pub readonly to_beat: Level = sky_high,
 }
   // Nobody else so much as tries a notch that Grandmother hasn't already cleared.
   claim every attempt in @attempts { attempt.run.who == :grandmother or attempt.notch <= @record }
@@ -45,11 +48,17 @@ pub fn Contest.find(self, who: Who) -> Int? {
 pub fn Contest.begin(edit self, run: Run) {
   proved require @is_open()
   claim @attempts.any(attempt => attempt.run.who == run.who)
+  claim if run.who == :grandmother and old @find(run.who) is none {
+    @attempts.last()?.to_beat == old @to_beat and @to_beat == sky_high
+  } else {
+    @to_beat == old @to_beat
+  }
 
   if @attempts.find_where(attempt => attempt.run.who == run.who) is some(index) {
     @attempts[index].rush()
   } else {
-    @attempts.push(Attempt(run, @notch))
+    @attempts.push(Attempt(run, @notch, to_beat: @to_beat))
+    if run.who == :grandmother { @to_beat = sky_high }
   }
 }
 
@@ -58,9 +67,13 @@ pub fn Contest.begin_record(edit self, from: Side, aim: u8 = 90) {
   proved require @is_open() and @attempts.is_empty()
   claim @notch == min(old @record + 1, last_notch)
   claim @attempts.size == 1 and @attempts[0].run.who == :grandmother
+  claim @attempts[0].to_beat == old @to_beat and @to_beat == sky_high
 
   @notch = min(@record + 1, last_notch)
-  @attempts.push(Attempt(Run { who: :grandmother, from, pace: :stately, aim }, @notch))
+  @attempts.push(
+    Attempt(Run { who: :grandmother, from, pace: :stately, aim }, @notch, to_beat: @to_beat)
+  )
+  @to_beat = sky_high
 }
 
 // Moves an attempt on by one frame, and returns its ribbon if that was the last.
@@ -97,6 +110,12 @@ pub fn Contest.advance(edit self, index: Int, take drawing: Figure) -> Ribbon? {
     @bar == old @bar
   }
 
+  claim if result is some(ribbon) and ribbon.who != :grandmother and ribbon.verdict == :cleared {
+    @to_beat == min(old @to_beat, max(before.top, top_between_ends(old drawing)))
+  } else {
+    @to_beat == old @to_beat
+  }
+
   is_touching = @attempts[index].advance(drawing)
   if is_touching and @bar is not :fallen(_) { @bar = :fallen(0) }
   if @attempts[index].step < course { return none }
@@ -104,6 +123,10 @@ pub fn Contest.advance(edit self, index: Int, take drawing: Figure) -> Ribbon? {
   attempt = @attempts.remove(index)
   is_record = attempt.verdict == :cleared and attempt.notch > @record
   if is_record { @record = attempt.notch }
+  if attempt.verdict == :cleared and attempt.run.who != :grandmother {
+    @to_beat = min(@to_beat, attempt.top)
+  }
+
   ribbon = Ribbon {
     who: attempt.run.who,
     verdict: attempt.verdict,

@@ -30,6 +30,21 @@ test "clearing her notch only equals the record" {
   expect ribbon.verdict == :cleared and not ribbon.is_record and contest.bar == :up
 }
 
+test "Grandmother is pressed below the flattest who cleared, and only on her next go" {
+  var contest = after_first_wedding()
+  for top in [30_000, 20_000, 40_000] {
+    contest.begin(Run { who: :dog })
+    _ = go_through(edit contest, stick(top))
+  }
+
+  for expected in [19_999, 60_000] {
+    contest.begin(Run { who: :grandmother })
+    _ = contest.advance(0, stick(60_000))
+    expect contest.attempts[0].figure == stick(expected)
+    _ = go_through(edit contest, stick(60_000))
+  }
+}
+
 test "going over leaves the bar up, and doesn't count" {
   var contest = after_first_wedding()
   contest.begin(Run { who: :hare })

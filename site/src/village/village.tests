@@ -1,4 +1,4 @@
-import ../rules/bar { Notch }
+import ../rules/bar { Notch, last_notch }
 import ../rules/contest { contest_at }
 import ../rules/figure { Figure }
 
@@ -143,6 +143,13 @@ test "she goes flatter by a centimeter or more, through three weddings, tapped o
   taps: List<Tap> = if each(false, true) { random_taps(seed, 200) } else { [] }
   margins = her_margins(watch(edit village, 25, taps: taps))
   expect margins.size > 10 and margins.all(margin => margin > 1_000)
+}
+
+test "she still goes flatter when the bar is so low that everyone is a smear" {
+  set_time_limit(5m)
+  var village = village_at(each(30, 9_000, last_notch), 1)
+  margins = her_margins(watch(edit village, 14, taps: random_taps(1, 199)))
+  expect margins.size > 5 and margins.all(margin => margin > 0)
 }
 
 test "at a wedding she goes flatter than the dog, who was sent that morning" {
