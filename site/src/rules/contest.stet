@@ -20,6 +20,8 @@ pub type Contest {
   pub readonly bar: Bar = :up,
   pub readonly attempts: List<Attempt> = [],
   pub readonly ribbons: List<Ribbon> = [],
+  // This many of the ribbons were tied before Grandmother's go at the latest wedding.
+  pub readonly old_ribbons: Int = 0,
   // The top of whoever has cleared the bar flattest since Grandmother last set off.
   pub readonly to_beat: Level = sky_high,
 }
@@ -27,6 +29,7 @@ pub type Contest {
   claim every attempt in @attempts { attempt.run.who == :grandmother or attempt.notch <= @record }
   claim every ribbon in @ribbons { ribbon.notch <= @record }
   claim @record <= @notch <= @record + 1
+  claim 0 <= @old_ribbons <= @ribbons.size
   // Everyone is judged against the bar that's drawn, which is never up while they touch it.
   claim every attempt in @attempts { attempt.notch == @notch }
   claim if @bar is not :fallen(_) {
@@ -69,6 +72,7 @@ pub fn Contest.begin_record(edit self, from: Side, aim: u8 = 90) {
   claim @attempts.size == 1 and @attempts[0].run.who == :grandmother
   claim @attempts[0].to_beat == old @to_beat and @to_beat == sky_high
 
+  @old_ribbons = @ribbons.size
   @notch = min(@record + 1, last_notch)
   @attempts.push(
     Attempt(Run { who: :grandmother, from, pace: :stately, aim }, @notch, to_beat: @to_beat)
@@ -152,6 +156,6 @@ pub fn Contest.tend_bar(edit self) {
 
 // After a wedding, the couple leave with the ribbons that decorated it.
 pub fn Contest.give_away_old_ribbons(edit self) {
-  notch = @notch
-  @ribbons.retain(ribbon => ribbon.notch == notch)
+  @ribbons.remove_range(0, @old_ribbons)
+  @old_ribbons = 0
 }

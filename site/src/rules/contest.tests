@@ -84,3 +84,13 @@ test "the newlyweds leave only the ribbons from the new notch" {
   contest.give_away_old_ribbons()
   expect contest.record == 2 and contest.ribbons == [ribbon]
 }
+
+test "they take the old ribbons even when the bar can go no lower" {
+  var contest = contest_at(last_notch)
+  contest.begin(Run { who: :dog })
+  _ = go_through(edit contest, stick(50_000, bottom: 40_000))
+  contest.begin_record(:right)
+  ribbon = go_through(edit contest, stick(140_000))
+  contest.give_away_old_ribbons()
+  expect contest.notch == last_notch and contest.ribbons == [ribbon]
+}
