@@ -60,7 +60,11 @@ pub fn Attempt.new(run: Run, notch: Notch, to_beat: Level = sky_high) -> Attempt
 
 pub fn Attempt.next_step(self) -> Step { min(@step + @run.pace.stride, course) }
 
-pub fn Attempt.rush(edit self) { @run.pace = :brisk }
+pub fn Attempt.rush(edit self) {
+  claim identical(self, Attempt { ..old self, run: Run { ..old @run, pace: :brisk } })
+
+  @run.pace = :brisk
+}
 
 // Takes the next stride, looking like `drawing`. Returns whether that touches the bar.
 pub fn Attempt.advance(edit self, take drawing: Figure) -> Bool {
@@ -73,7 +77,12 @@ pub fn Attempt.advance(edit self, take drawing: Figure) -> Bool {
   claim (@verdict == :cleared) == (old @verdict == :cleared and fits_beneath(@figure, @notch))
   claim (@verdict == :knocked) == (old @verdict == :knocked or result)
 
-  figure = if @run.who == :grandmother { pressed_under(pressed_below(drawing, @to_beat), @notch) } else { drawing }
+  figure = if @run.who == :grandmother {
+    pressed_under(pressed_below(drawing, @to_beat), @notch)
+  } else {
+    drawing
+  }
+
   proof what_fits_does_not_touch(figure, @notch)
   fits = fits_beneath(figure, @notch)
   is_touching = not fits and touches(figure, @notch)
@@ -88,4 +97,10 @@ pub fn Attempt.advance(edit self, take drawing: Figure) -> Bool {
   }
 
   is_touching
+}
+
+// A claim can't call a method that edits, so this gives the attempt as `advance` would leave it.
+pub fn Attempt.advanced(take self, drawing: Figure) -> Attempt {
+  _ = @advance(drawing)
+  self
 }

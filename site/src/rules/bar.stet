@@ -104,7 +104,9 @@ pub fn pressed_under(figure: Figure, notch: Notch) -> Figure {
   claim fits_beneath(result, notch)
   claim result.marks.size == figure.marks.size
   claim if fits_beneath(figure, notch) { result == figure }
-  claim every level: Level { if stays_below(figure, level) { stays_below(result, level) } }
+  claim every level: Level {
+    if stays_below(figure, level) { stays_below(result, level) }
+  }
 
   Figure { marks: figure.marks.map(mark => pressed_mark(mark, notch)) }
 }
@@ -113,7 +115,9 @@ fn pressed_mark(mark: Mark, notch: Notch) -> Mark {
   claim not enters(result, on_or_over_bar(notch, result.radius))
   claim result.points.size == mark.points.size
   claim enters(mark, on_or_over_bar(notch, mark.radius)) or result == mark
-  claim every level: Level { if mark_stays_below(mark, level) { mark_stays_below(result, level) } }
+  claim every level: Level {
+    if mark_stays_below(mark, level) { mark_stays_below(result, level) }
+  }
 
   if not enters(mark, on_or_over_bar(notch, mark.radius)) { return mark }
   ironed(mark, height(notch))

@@ -28,6 +28,7 @@ pub type Contest {
   // Nobody else so much as tries a notch that Grandmother hasn't already cleared.
   claim every attempt in @attempts { attempt.run.who == :grandmother or attempt.notch <= @record }
   claim every ribbon in @ribbons { ribbon.notch <= @record }
+  claim every ribbon in @ribbons { ribbon.who == :grandmother or not ribbon.is_record }
   claim @record <= @notch <= @record + 1
   claim 0 <= @old_ribbons <= @ribbons.size
   // Everyone is judged against the bar that's drawn, which is never up while they touch it.
@@ -36,10 +37,16 @@ pub type Contest {
     every attempt in @attempts { not touches(attempt.figure, @notch) }
   }
 
-pub fn Contest.new() -> Contest { Contest {} }
+pub fn Contest.new() -> Contest {
+  claim result.bar == :up and result.record == 0 and result.ribbons.is_empty()
+
+  Contest {}
+}
 
 // Others can go past someone who is creeping.
 pub fn Contest.is_open(self) -> Bool {
+  claim if result { @bar == :up }
+
   @bar == :up and @notch == @record and @attempts.all(attempt => attempt.run.pace == :creeping)
 }
 
@@ -50,7 +57,16 @@ pub fn Contest.find(self, who: Who) -> Int? {
 // Someone who is already creeping makes a dash from where they've got to.
 pub fn Contest.begin(edit self, run: Run) {
   proved require @is_open()
+  claim identical(self, Contest { ..old self, attempts: @attempts, to_beat: @to_beat })
   claim @attempts.any(attempt => attempt.run.who == run.who)
+
+  // No go that's under way is dropped, or has its slate wiped.
+  claim @attempts.size == old @attempts.size + (if old @find(run.who) is none { 1 } else { 0 })
+  claim every i, was in old @attempts {
+    now = @attempts[i]
+    (now.run.who, now.step, now.verdict, now.top) == (was.run.who, was.step, was.verdict, was.top)
+  }
+
   claim if run.who == :grandmother and old @find(run.who) is none {
     @attempts.last()?.to_beat == old @to_beat and @to_beat == sky_high
   } else {
@@ -69,6 +85,8 @@ pub fn Contest.begin(edit self, run: Run) {
 pub fn Contest.begin_record(edit self, from: Side, aim: u8 = 90) {
   proved require @is_open() and @attempts.is_empty()
   claim @notch == min(old @record + 1, last_notch)
+  claim @record == old @record and @bar == :up
+  claim @ribbons == old @ribbons and @old_ribbons == @ribbons.size
   claim @attempts.size == 1 and @attempts[0].run.who == :grandmother
   claim @attempts[0].to_beat == old @to_beat and @to_beat == sky_high
 
@@ -83,14 +101,25 @@ pub fn Contest.begin_record(edit self, from: Side, aim: u8 = 90) {
 // Moves an attempt on by one frame, and returns its ribbon if that was the last.
 pub fn Contest.advance(edit self, index: Int, take drawing: Figure) -> Ribbon? {
   require 0 <= index < @attempts.size
-  claim @record >= old @record and @notch == old @notch
+  claim @record >= old @record and @notch == old @notch and @old_ribbons == old @old_ribbons
   claim (result is not none) == (old @attempts[index].next_step() == course)
   claim if result is some(ribbon) {
     @ribbons == old @ribbons + [ribbon]
       and ribbon.who == old @attempts[index].run.who
+      and ribbon.notch == @notch
+      and ribbon.is_record == (@record > old @record)
       and @attempts.size == old @attempts.size - 1
   } else {
     @ribbons == old @ribbons and @attempts.size == old @attempts.size
+  }
+
+  // Only this attempt changes, and only by being judged on this drawing.
+  claim if result is none {
+    @attempts[index] == (old @attempts[index]).advanced(old drawing)
+  }
+
+  claim every i, other in old @attempts {
+    i == index or other == @attempts[if i > index and result is not none { i - 1 } else { i }]
   }
 
   claim if result is some(ribbon) and ribbon.who == :grandmother {
@@ -144,6 +173,22 @@ pub fn Contest.advance(edit self, index: Int, take drawing: Figure) -> Ribbon? {
 
 // The birds wait until whoever knocked the bar off is out of the way.
 pub fn Contest.tend_bar(edit self) {
+  claim identical(self, Contest { ..old self, bar: @bar })
+
+  // They never drop it.
+  claim if old @bar == :up { @bar == :up }
+  claim if old @bar is :lifting(ticks) {
+    if ticks < lifting_time { @bar is :lifting(later) and later == ticks + 1 } else { @bar == :up }
+  }
+
+  claim if old @bar is :fallen(ticks) {
+    if @attempts.any(attempt => attempt.verdict == :knocked) {
+      @bar is :fallen(later) and later == min(ticks + 1, 255)
+    } else {
+      @bar == :lifting(0)
+    }
+  }
+
   match @bar {
     :up => return
     :fallen(ticks) => {
@@ -156,6 +201,9 @@ pub fn Contest.tend_bar(edit self) {
 
 // After a wedding, the couple leave with the ribbons that decorated it.
 pub fn Contest.give_away_old_ribbons(edit self) {
+  claim identical(self, Contest { ..old self, ribbons: @ribbons, old_ribbons: 0 })
+  claim @ribbons == (old @ribbons)[old @old_ribbons..]
+
   @ribbons.remove_range(0, @old_ribbons)
   @old_ribbons = 0
 }
