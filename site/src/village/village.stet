@@ -82,6 +82,8 @@ pub fn Village.can_send(self, who: Who) -> Bool {
 }
 
 pub fn Village.send(edit self, who: Who) {
+  claim @contest == old @contest
+
   if not @can_send(who) { return }
   if @contest.attempts.any(it => it.run.who == who and it.run.pace != :creeping) { return }
   @line.tap(who)
@@ -94,14 +96,35 @@ pub fn Village.send(edit self, who: Who) {
 }
 
 pub fn Village.tick(edit self) {
+  claim @contest.record >= old @contest.record
+  claim begins_with(@contest.ribbons, ribbons_kept(old self, @day))
+  claim is_any_fall_explained(@contest, ribbons_kept(old self, @day).size)
+
   @ticks += 1
   @contest.tend_bar()
   @keep_time()
   @start_next_go()
-  for index in reverse 0..@contest.attempts.size { @advance_attempt(index) }
+  @advance_attempts()
   for index in 0..@residents.size { @walk(index) }
   @see_off_visitors()
   @litter.sweep(@ticks)
+}
+
+// Ribbons only come down as July dawns, and then just those from before the wedding.
+spec fn ribbons_kept(before: Village, day: Int) -> [Ribbon] {
+  is_july_dawning = day != before.day and day.floor_mod(12) == Int(Month.july)
+  before.contest.ribbons[if is_july_dawning { before.contest.old_ribbons } else { 0 }..]
+}
+
+spec fn begins_with(ribbons: [Ribbon], first: [Ribbon]) -> Bool {
+  first.size <= ribbons.size and every i, ribbon in first { ribbons[i] == ribbon }
+}
+
+// If the bar is down, whoever knocked it is still at it, or has only just been given their ribbon.
+spec fn is_any_fall_explained(contest: Contest, earlier_ribbons: Int) -> Bool {
+  contest.bar is not :fallen(_)
+    or (any attempt in contest.attempts { attempt.verdict == :knocked })
+    or any i, ribbon in contest.ribbons { i >= earlier_ribbons and ribbon.verdict == :knocked }
 }
 
 // The clock waits for Grandmother at dawn and at the wedding, so no crowd can make her miss either.
@@ -129,6 +152,10 @@ fn Village.wants_to_creep(self, who: Who) -> Bool {
 }
 
 fn Village.start_next_go(edit self) {
+  claim @contest.record == old @contest.record and @contest.bar == old @contest.bar
+  claim @contest.ribbons == ribbons_kept(old self, @day)
+  claim if @contest.bar != :up { @contest.attempts == old @contest.attempts }
+
   if not @contest.is_open() { return }
   if @residents.first_where(it => it.is_ready() and @wants_to_creep(it.who)) is some(creeper) {
     @contest.begin(Run { who: creeper.who, from: creeper.side(), pace: :creeping })
@@ -195,7 +222,28 @@ fn Village.see_off_visitors(edit self) {
   if gone is some(index) { _ = @residents.remove(index) }
 }
 
+fn Village.advance_attempts(edit self) {
+  proved require is_any_fall_explained(@contest, @contest.ribbons.size)
+  claim @day == old @day and @contest.record >= old @contest.record
+  claim begins_with(@contest.ribbons, old @contest.ribbons)
+  claim is_any_fall_explained(@contest, old @contest.ribbons.size)
+
+  for index in reverse 0..@contest.attempts.size {
+    invariant @contest.record >= old @contest.record
+    invariant begins_with(@contest.ribbons, old @contest.ribbons)
+    invariant is_any_fall_explained(@contest, old @contest.ribbons.size)
+
+    @advance_attempt(index)
+  }
+}
+
 fn Village.advance_attempt(edit self, index: Int) {
+  claim @day == old @day and @contest.record >= old @contest.record
+  claim begins_with(@contest.ribbons, old @contest.ribbons)
+  claim every earlier in 0..=old @contest.ribbons.size {
+    if is_any_fall_explained(old @contest, earlier) { is_any_fall_explained(@contest, earlier) }
+  }
+
   shock = if @contest.bar is :fallen(ticks) { ramp(F64(ticks), 0, 22) } else { 0.0 }
   frame = next_frame(@contest.attempts[index], shock)
   who = frame.run.who

@@ -44,8 +44,10 @@ fn watch(edit village: Village, until: Int, taps: [Tap] = []) -> List<Go> {
       waited = 0
     }
 
-    before = village.contest.attempts.map(attempt => attempt.run.who)
+    before = village.contest.attempts.map(attempt => attempt.run)
+    earlier = village.contest
     village.tick()
+    expect_only_a_touch_drops_the_bar(earlier, village.contest)
     expect_bystanders_keep_away(village)
     for attempt in village.contest.attempts {
       who = attempt.run.who
@@ -53,7 +55,9 @@ fn watch(edit village: Village, until: Int, taps: [Tap] = []) -> List<Go> {
       tops[who] = max(tops.get(who) else 0, top_between_posts(attempt.figure))
     }
 
-    for who in before.filter(who => village.contest.find(who) is none) {
+    for run in before.filter(run => village.contest.find(run.who) is none) {
+      who = run.who
+      expect village.resident(who)?.side() == run.from.opposite()
       ribbon = village.contest.ribbons.last_where(it => it.who == who) else panic("no ribbon")
       (began, began_at, first_tick) = starts.swap_remove(who) else panic("no start")
       goes.push(Go {
@@ -69,6 +73,11 @@ fn watch(edit village: Village, until: Int, taps: [Tap] = []) -> List<Go> {
   }
 
   goes
+}
+
+fn expect_only_a_touch_drops_the_bar(earlier: Contest, now: Contest) {
+  if earlier.bar is :fallen(_) { return }
+  expect (now.bar is :fallen(_)) == now.attempts.any(it => bar.touches(it.figure, now.notch))
 }
 
 fn expect_bystanders_keep_away(village: Village) {
@@ -208,6 +217,12 @@ test "after fifteen years she's fifteen notches down, and the creepers have alwa
   var village = Village(4)
   goes = watch(edit village, 15 * 12)
   expect village.contest.record == 15
+  for notch in 1..=15 {
+    theirs = goes.filter(go => go.ribbon.notch == notch and go.ribbon.who != :grandmother)
+    expect theirs.any(go => go.ribbon.verdict == :knocked)
+    expect theirs.count(go => go.ribbon.verdict == :cleared) > 2
+  }
+
   expect goes.count(go => go.ribbon.who is :snowman | :sunflowers and go.ribbon.verdict == :cleared)
     == 30
   expect village.contest.ribbons.size == 12 * 3 + 2
