@@ -12,6 +12,7 @@ import ./daylight { darkness, sunset }
 import ./posts
 import ./ribbons { ribbons }
 import ./signs
+import ./striped_bar { painted_bar }
 import ./weather { clouds, flurry, wind }
 import ./wedding
 import ../rules/cast
@@ -120,7 +121,7 @@ fn Picture.paint_green(self, village: Village) {
   for attempt in contest.attempts { @sheet.paint(attempt.figure) }
   @sheet.paint(village.litter.sketch(village.ticks).inked())
   @draw(posts.near_post(contest), village)
-  @sheet.paint(posts.striped_bar(contest).inked(wobble: 0.0))
+  @sheet.paint(painted_bar(contest))
 
   @draw(ribbons(contest.ribbons, village.seconds(), wind(village.weather())), village)
   @draw(posts.birds(contest, village.seconds()), village)
