@@ -50,6 +50,12 @@ fn shows_purple(tab: BrowserTab, left: F64, y: F64) -> Bool {
   colors.count(color => color.b > color.r > color.g + 15) >= 4
 }
 
+// Only the postman's uniform is deep blue. This looks along 80 cm, in the middle of the green.
+fn shows_uniform(tab: BrowserTab, y: F64) -> Bool {
+  colors = List.filled_by(20, i => color_on_green(tab, 4.0 * F64(i - 10), y))
+  colors.count(color => color.b > color.g + 40 and color.g > color.r + 20) >= 3
+}
+
 // Where the red crayon falls along the bottom line of the record board.
 fn board_line(tab: BrowserTab) -> List<Bool> {
   colors = List.filled_by(30, i => color_on_green(tab, 3.0 * F64(i - 15), -168))
@@ -96,8 +102,8 @@ test "a knock puts the bar on the grass, and the birds put it back" {
   expect shows_bar_at(tab, 96) and words(tab, "#ribbons") == "2 ribbons"
 }
 
-test "hurrying stops at next summer's wedding, where the bar goes one notch lower" {
-  set_time_limit(5m)
+test "hurrying stops at each summer's wedding, where the bar goes one notch lower" {
+  set_time_limit(10m)
   tab = open_village()
   wait_for(tab, "#record", "Record: Grandmother, 96 cm")
   first_board = board_line(tab)
@@ -113,6 +119,10 @@ test "hurrying stops at next summer's wedding, where the bar goes one notch lowe
   // A fleck of confetti could change two of these, so it takes more to show a new number.
   second_board = board_line(tab)
   expect List.filled_by(30, i => i).count(i => first_board[i] != second_board[i]) > 2
+
+  tab.click("Hurry the year")
+  wait_for(tab, "#record", "Record: Grandmother, 54 cm")
+  expect shows_bar_at(tab, 54) and not shows_bar_at(tab, 68) and not shows_bar_at(tab, 34)
 }
 
 test "pausing holds everything, until someone is sent" {
@@ -161,4 +171,14 @@ test "Grandmother is painted beneath the bar, and then her ribbon is painted on 
   expect not shows_purple(tab, -20, 92) and not shows_purple(tab, -125, 138)
   wait(5s)
   expect not shows_purple(tab, -20, 42) and shows_purple(tab, -125, 138)
+}
+
+test "a challenger is painted as he goes at the bar" {
+  set_time_limit(120s)
+  tab = open_village()
+  tab.click("Postman")
+  wait_for(tab, ".caption", "The postman leans back, and loses his letters.")
+  expect not shows_uniform(tab, 60)
+  wait(2750ms)
+  expect shows_uniform(tab, 60)
 }

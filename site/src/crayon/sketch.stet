@@ -156,6 +156,8 @@ pub fn Sketch.inked(self, version: Int = 0, wobble: F64 = 0.7) -> Figure {
   Figure { marks }
 }
 
-pub fn in_units(cm: F64) -> Coordinate { (cm * F64(units_per_cm)).to_int_clamped(-farthest, farthest) }
+pub fn in_units(cm: F64) -> Coordinate {
+  (cm * F64(units_per_cm)).to_int_clamped(-farthest, farthest)
+}
 
 pub fn in_cm(units: Int) -> F64 { F64(units) / F64(units_per_cm) }

@@ -3,19 +3,18 @@ import browser
 import ../crayon/curves { ramp }
 import ../crayon/paper { Sheet }
 import ../crayon/sketch { Sketch }
+import ../rules/cast { Who }
+import ../rules/figure { Figure }
 import ../scenery/buildings { windows }
 import ../scenery/land { land }
 import ../scenery/sky
 import ../village/village { Village }
-import ./crowd { bystanders, standing }
+import ./crowd { standing }
 import ./daylight { darkness, sunset }
-import ./posts
-import ./ribbons { ribbons }
+import ./green { figures_on_the_green }
 import ./signs
-import ./striped_bar { painted_bar }
-import ./weather { clouds, flurry, wind }
+import ./weather { clouds, flurry }
 import ./wedding
-import ../rules/cast
 
 // The scenery takes thousands of strokes, so it's drawn once a day and kept.
 type Backdrop { day: Int, sky: Sheet, land: Sheet }
@@ -57,6 +56,8 @@ pub fn Picture.pixels(self) -> Int { @sheet.pixels() }
 
 // `gloom` is how dark the nights are allowed to get, from 0 to 1.
 pub fn Picture.paint(edit self, village: Village, gloom: F64) {
+  claim Picture.paint_all(figures: figures_on_the_green(village)) called
+
   if @today.day != village.day {
     @last_land = @today.land
     @today = backdrop(@sheet, village)
@@ -67,7 +68,7 @@ pub fn Picture.paint(edit self, village: Village, gloom: F64) {
   @paint_land(village)
   @sheet.dim(0.6 * dark)
   @paint_night_lights(village, dark)
-  @paint_green(village)
+  @paint_all(figures_on_the_green(village))
   @sheet.paint(in_the_air(village).inked(), opacity: 1.0 - darkness(village.hour))
   @sheet.dim(0.2 * dark)
   @sheet.lay(@grain)
@@ -101,7 +102,7 @@ fn Picture.paint_night_lights(self, village: Village, dark: F64) {
   @paint_if_aloft(village, :moon)
 }
 
-fn Picture.paint_if_aloft(self, village: Village, who: cast.Who) {
+fn Picture.paint_if_aloft(self, village: Village, who: Who) {
   if village.resident(who) is some(it) and it.is_aloft { @sheet.paint(standing(village, it)) }
 }
 
@@ -111,21 +112,16 @@ fn Picture.paint_land(self, village: Village) {
   @sheet.lay(@today.land, opacity: ramp(F64(village.hour), 0, 30))
 }
 
-fn Picture.paint_green(self, village: Village) {
-  contest = village.contest
-  crowd = bystanders(village).filter(it => not it.is_aloft)
-  for it in crowd.filter(it => it.spot.1 > 0.0) { @sheet.paint(standing(village, it)) }
-  @draw(posts.far_post(contest), village)
+// Paints every figure at full strength, once and in order.
+fn Picture.paint_all(self, figures: [Figure]) {
+  claim Sheet.paint.calls.size == figures.size
+  claim before Sheet.paint(_, figure, opacity) {
+    figures.get(Sheet.paint.calls.size) == figure and opacity == 1.0
+  }
 
-  // These are the very figures that were judged, and the bar is painted without any wobble.
-  for attempt in contest.attempts { @sheet.paint(attempt.figure) }
-  @sheet.paint(village.litter.sketch(village.ticks).inked())
-  @draw(posts.near_post(contest), village)
-  @sheet.paint(painted_bar(contest))
+  for i, figure in figures {
+    invariant Sheet.paint.calls.size == i
 
-  @draw(ribbons(contest.ribbons, village.seconds(), wind(village.weather())), village)
-  @draw(posts.birds(contest, village.seconds()), village)
-  for it in crowd.filter(it => it.spot.1 <= 0.0) { @sheet.paint(standing(village, it)) }
-  @sheet.paint(signs.record_board(contest.record).inked(wobble: 0.5))
-  @draw(signs.clonk(contest.bar), village)
+    @sheet.paint(figure)
+  }
 }
