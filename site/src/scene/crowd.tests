@@ -1,5 +1,6 @@
 import random
 import ../rules/bar { touches }
+import ../village/village { village_at }
 
 test "a tap finds whoever is drawn there" {
   village = Village(1)
@@ -11,9 +12,9 @@ test "a tap finds whoever is drawn there" {
 
 test "nobody brushes the bar on the way to a turn, or on the way home" {
   set_time_limit(3m)
-  seed = each(1, 2)
-  var dice = random.new(seed), village = Village(seed)
-  while village.day < 12 {
+  (seed, notch) = each((1, 1), (2, 1), (3, 4), (4, 40))
+  var dice = random.new(seed), village = village_at(notch, seed)
+  while village.day < 13 {
     if dice.chance(0.01) { village.send(Who.all[dice.below(Who.all.size)]) }
     if dice.chance(0.01) {
       village.send(if dice.chance(0.5) { :sun } else { :moon })

@@ -1,0 +1,54 @@
+import random
+import ../rules/bar { fits_beneath, height }
+import ../rules/flatness { top_between_ends }
+import ../village/village { village_at }
+import ./striped_bar { extent, is_painted_at }
+
+test "a creeper stays clear while the bar falls past it, lies in front of it and is put back" {
+  set_time_limit(5m)
+  var falling = 0, lying = 0, lifting = 0
+  notch = each(1, 3, 15)
+  for seed in 1..=3 {
+    var dice = random.new(seed), village = village_at(notch, seed)
+    while village.day < 12 {
+      if seed == 3 and dice.chance(0.01) { village.send(:postman) }
+      village.tick()
+      contest = village.contest
+      creeper = contest.attempts.first_where(it => it.run.pace == :creeping) else continue
+      expect creeper.verdict == :cleared and fits_beneath(creeper.figure, contest.notch)
+      if top_between_ends(creeper.figure) == 0 { continue }
+
+      match contest.bar {
+        :up => expect is_painted_at(contest, height(contest.notch))
+        :fallen(0..=29) => falling += 1
+        :fallen(_) => {
+          lying += 1
+          expect extent(painted_bar(contest)).3 < extent(creeper.figure).2
+        }
+        :lifting(_) => lifting += 1
+      }
+
+      if contest.bar is :fallen(10) | :lifting(10) {
+        figures = figures_on_the_green(village)
+        bar_at = figures.find(painted_bar(contest)) else panic("the bar isn't painted")
+        expect figures[..bar_at].has(creeper.figure)
+      }
+    }
+  }
+
+  expect falling > 0 and lying > 0 and lifting > 0
+}
+
+test "everyone on the green is painted once, whether or not it's their turn" {
+  set_time_limit(120s)
+  var village = Village(1)
+  while village.day < 12 {
+    for _ in 0..200 { village.tick() }
+    figures = figures_on_the_green(village)
+    for it in village.residents.filter(it => not it.is_aloft) {
+      attempt = village.contest.attempts.first_where(attempt => attempt.run.who == it.who)
+      upright = standing(village, it)
+      expect figures.count(figure => figure == upright or figure == attempt?.figure) == 1
+    }
+  }
+}
