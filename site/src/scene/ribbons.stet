@@ -6,12 +6,16 @@ import ../rules/contest { Ribbon }
 import ./posts { post_top, post_x }
 
 const knots_per_post = 7
-const knots_per_string = 13
+const knots_per_lap = 13
+const knots_per_string = 2 * knots_per_lap
 
 pub fn ribbons(all: [Ribbon], seconds: F64, wind: F64) -> Sketch {
   var sketch = Sketch()
-  for index in 2 * knots_per_post..min(all.size, 2 * knots_per_post + 2) {
-    sketch.curve(:brown, List.filled_by(9, i => on_string(side_of(index), F64(i) / 8.0)), width: 2)
+  for index in 2 * knots_per_post..all.size {
+    (string, place) = place_on_strings(index)
+    if place > 0 { continue }
+    spots = List.filled_by(9, i => on_string(side_of(index), string, F64(i) / 8.0))
+    sketch.curve(:brown, spots, width: 2)
   }
 
   for index, ribbon in all {
@@ -30,22 +34,26 @@ fn side_of(index: Int) -> F64 {
   if index % 2 == 0 { -1.0 } else { 1.0 }
 }
 
-// Once the strings are full, each new lap of ribbons goes in the gaps of the laps before.
+// A string takes a second lap of ribbons in the gaps of its first, and then another is put up.
 pub fn knot(index: Int) -> Spot {
   row = index / 2
   if row < knots_per_post { return (side_of(index) * post_x, 146.0 + 25.0 * F64(row)) }
 
-  (lap, place) =
-    ((row - knots_per_post) / knots_per_string, (row - knots_per_post) % knots_per_string)
-  on_string(
-    side_of(index),
-    (F64(place + 1) + (0.53 * F64(lap)).floor_mod(1.0)) / F64(knots_per_string + 1),
-  )
+  (string, place) = place_on_strings(index)
+  gaps = F64(place % knots_per_lap + 1) + 0.53 * F64(place / knots_per_lap)
+  on_string(side_of(index), string, gaps / F64(knots_per_lap + 1))
 }
 
-fn on_string(side: F64, along: F64) -> Spot {
-  (x, y) = between((post_x, post_top), (650, 348), along)
-  (side * x, y - 50.0 * along * (1.0 - along))
+// Which of its side's strings a ribbon is on, and how many were tied to that string before it.
+fn place_on_strings(index: Int) -> (Int, Int) {
+  earlier = index / 2 - knots_per_post
+  (earlier / knots_per_string, earlier % knots_per_string)
+}
+
+// Each string swags below the one before, and is tied lower on the tree.
+fn on_string(side: F64, string: Int, along: F64) -> Spot {
+  (x, y) = between((post_x, post_top), (650, 348.0 - 50.0 * F64(string)), along)
+  (side * x, y - (50.0 + 270.0 * F64(string)) * along * (1.0 - along))
 }
 
 // A clear run leaves curls, and a knock leaves a zigzag.

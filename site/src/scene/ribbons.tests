@@ -1,5 +1,9 @@
 import ../crayon/curves { distance }
 import ../rules/bar { touches }
+import ../rules/cast { Who }
+import ../village/village { Village }
+import ./green { figures_on_the_green }
+import ./weather { wind }
 
 test "each attempt has a bow in its own color" (all: List<Ribbon>) {
   plain = all.map(ribbon => Ribbon { ..ribbon, is_record: false })
@@ -7,11 +11,47 @@ test "each attempt has a bow in its own color" (all: List<Ribbon>) {
   expect bows.map(bow => bow.crayon) == all.map(ribbon => ribbon.who.ribbon)
 }
 
-test "even in the busiest year, no ribbon hides another or trails on the bar" {
-  for later in 0..66 {
+const curly = Ribbon { who: :dog, verdict: :cleared, notch: 1, is_record: false }
+
+test "a knock leaves a zigzag, any other go leaves curls, and only a record has a rosette" (
+  ribbon: Ribbon,
+) {
+  marks = ribbons([ribbon], 0, 0).inked().marks
+  expect (marks[0].points.size < 15) == (ribbon.verdict == :knocked)
+  expect marks.any(mark => mark.crayon == :gold and mark.points.size > 50) == ribbon.is_record
+}
+
+// A go takes 168 ticks, so five can start in a day, and two more while dusk waits for the sun.
+// Ribbons stay up for under 13 days, which makes about 100 with the creepers'. Two strings a side
+// hold more.
+const room = 118
+
+test "as long as there's room, no ribbon hides another's knot or trails on the bar" {
+  for later in 0..room {
     for earlier in 0..later { expect distance(knot(earlier), knot(later)) > 15.0 }
   }
 
-  all = List.filled(66, Ribbon { who: :dog, verdict: :cleared, notch: 1, is_record: false })
-  expect not touches(ribbons(all, F64(each(0..20)) / 10.0, 0.7).inked(), 1)
+  sketch = ribbons(List.filled(room, curly), F64(each(0..20)) / 10.0, 0.7)
+  expect not touches(sketch.inked(), 1) and sketch.bounds().bottom > 105.0
+}
+
+test "the busiest year has room for all its ribbons, and they're all painted" {
+  set_time_limit(5m)
+
+  // Grandmother never keeps anyone waiting for the birds, and a late sun holds up the evening.
+  var village = Village(1), fullest = Village(1)
+  (sun_at, other) = (each(480, 519), each(Who.grandmother, Who.geese))
+  while village.day < 26 {
+    if village.hour == sun_at { village.send(:sun) }
+    village.send(:grandmother)
+    village.send(other)
+    village.tick()
+    if village.contest.ribbons.size > fullest.contest.ribbons.size { fullest = village }
+  }
+
+  all = fullest.contest.ribbons
+  expect 66 < all.size <= room
+  painted =
+    ribbons(all, fullest.seconds(), wind(fullest.weather())).inked(version: fullest.version())
+  expect figures_on_the_green(fullest).has(painted)
 }
