@@ -125,6 +125,16 @@ test "hurrying stops at each summer's wedding, where the bar goes one notch lowe
   expect shows_bar_at(tab, 54) and not shows_bar_at(tab, 68) and not shows_bar_at(tab, 34)
 }
 
+test "hurrying takes the 27 seconds of the first day in an eighth of that" {
+  set_time_limit(120s)
+  tab = open_village()
+  tab.click("Hurry the year")
+  wait(3250ms)
+  expect words(tab, "#date") == "June, year 1"
+  wait(500ms)
+  expect words(tab, "#date") == "July, year 1"
+}
+
 test "pausing holds everything, until someone is sent" {
   set_time_limit(120s)
   tab = open_village()

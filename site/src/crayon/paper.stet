@@ -31,8 +31,17 @@ pub fn Sheet.overlay(self, figure: Figure) -> Sheet {
 pub fn Sheet.pixels(self) -> Int { @pen.canvas.width }
 
 pub fn Sheet.paint(self, figure: Figure, opacity: F64 = 1.0) {
+  claim if opacity == 1.0 { Sheet.paint_mark.calls.size == figure.marks.size }
+  claim before Sheet.paint_mark(_, mark, _) {
+    figure.marks.get(Sheet.paint_mark.calls.size) == mark
+  }
+
   if opacity <= 0.0 { return }
-  for mark in figure.marks { @paint_mark(mark, opacity) }
+  for i, mark in figure.marks {
+    invariant Sheet.paint_mark.calls.size == i
+
+    @paint_mark(mark, opacity)
+  }
 }
 
 fn Sheet.paint_mark(self, mark: Mark, opacity: F64) {

@@ -205,6 +205,16 @@ test "a snowman who is hurried knocks the bar off, and then does it his own way"
   expect his.map(go => go.ribbon.verdict) == [:knocked, :cleared]
 }
 
+test "a seed and the same taps give the same year again, and another seed gives another" {
+  set_time_limit(120s)
+  years = [7, 7, 8].map(seed => {
+    var village = Village(seed)
+    watch(edit village, 12, taps: random_taps(1, 200)).map(go => go.ribbon)
+  })
+
+  expect years[0] == years[1] and years[0] != years[2]
+}
+
 test "someone who is away for the season can't be sent" {
   var village = Village(1)
   village.send(:snowman)
