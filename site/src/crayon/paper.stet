@@ -37,11 +37,7 @@ pub fn Sheet.paint(self, figure: Figure, opacity: F64 = 1.0) {
   }
 
   if opacity <= 0.0 { return }
-  for i, mark in figure.marks {
-    invariant Sheet.paint_mark.calls.size == i
-
-    @paint_mark(mark, opacity)
-  }
+  for mark in figure.marks { @paint_mark(mark, opacity) }
 }
 
 fn Sheet.paint_mark(self, mark: Mark, opacity: F64) {

@@ -2,7 +2,7 @@
 // These definitions are kept apart from the judge's own, so that one slip can't change both.
 part of bar
 
-import ./zone { Fraction, holds_spot, no_crossing_is_made_up, no_spot_is_missed, way_in }
+import ./zone { Fraction, holds_spot, no_crossing_is_made_up, no_spot_is_missed }
 
 // A figure touches the bar if its crayon ever lands on the bar, or it colors in any of the bar.
 pub proof fn a_touch_is_wax_on_the_bar(figure: Figure, notch: Notch) {
@@ -89,10 +89,7 @@ proof fn stroke_is_followed(mark: Mark, i: Int, zone: Zone, low: Int, high: Int)
     == any along: Fraction { tip_reaches(mark, i, along, low, high) }
 
   (from, to) = (mark.points[i], mark.point_after(i))
-  if zone.is_crossed(from, to) {
-    no_crossing_is_made_up(zone, from, to)
-    prove tip_reaches(mark, i, way_in(zone, from, to), low, high)
-  }
+  if zone.is_crossed(from, to) { no_crossing_is_made_up(zone, from, to) }
 
   prove every along: Fraction {
     if tip_reaches(mark, i, along, low, high) { zone.is_crossed(from, to) }

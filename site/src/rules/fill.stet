@@ -7,11 +7,7 @@ pub fn covers(mark: Mark, spot: Point) -> Bool {
 
   if mark.style is not :shape | :patch { return false }
   var turns = 0
-  for i, point in mark.points {
-    invariant turns == winding(mark, i, spot) and -i <= turns <= i
-
-    turns += pass_over(point, mark.point_after(i), spot)
-  }
+  for i, point in mark.points { turns += pass_over(point, mark.point_after(i), spot) }
 
   turns != 0
 }

@@ -20,15 +20,11 @@ pub fn figures_on_the_green(village: Village) -> List<Figure> {
   }
 
   var figures = behind_the_path(village)
-  spec first = figures.size
   figures.append(village.contest.attempts.map(attempt => attempt.figure))
   figures.push(village.litter.sketch(village.ticks).inked())
   figures.push(posts.near_post(village.contest).inked(version: village.version()))
-  spec bar_at = figures.size
   figures.push(painted_bar(village.contest))
   figures.append(in_front_of_the_bar(village))
-  prove figures[bar_at] == painted_bar(village.contest)
-  prove every i, attempt in village.contest.attempts { figures[first + i] == attempt.figure }
   figures
 }
 

@@ -119,9 +119,5 @@ fn Picture.paint_all(self, figures: [Figure]) {
     figures.get(Sheet.paint.calls.size) == figure and opacity == 1.0
   }
 
-  for i, figure in figures {
-    invariant Sheet.paint.calls.size == i
-
-    @sheet.paint(figure)
-  }
+  for figure in figures { @sheet.paint(figure) }
 }

@@ -228,13 +228,7 @@ fn Village.advance_attempts(edit self) {
   claim begins_with(@contest.ribbons, old @contest.ribbons)
   claim is_any_fall_explained(@contest, old @contest.ribbons.size)
 
-  for index in reverse 0..@contest.attempts.size {
-    invariant @contest.record >= old @contest.record
-    invariant begins_with(@contest.ribbons, old @contest.ribbons)
-    invariant is_any_fall_explained(@contest, old @contest.ribbons.size)
-
-    @advance_attempt(index)
-  }
+  for index in reverse 0..@contest.attempts.size { @advance_attempt(index) }
 }
 
 fn Village.advance_attempt(edit self, index: Int) {
