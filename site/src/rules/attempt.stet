@@ -55,6 +55,8 @@ pub type Attempt {
   claim if @run.who == :grandmother { @verdict == :cleared and stays_below(@figure, @to_beat) }
 
 pub fn Attempt.new(run: Run, notch: Notch, to_beat: Level = sky_high) -> Attempt {
+  claim (result.step, result.verdict, result.top) == (0, :cleared, 0)
+
   Attempt { run, notch, step: 0, figure: Figure {}, verdict: :cleared, top: 0, to_beat }
 }
 

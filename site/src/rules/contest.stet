@@ -60,6 +60,10 @@ pub fn Contest.begin(edit self, run: Run) {
   claim identical(self, Contest { ..old self, attempts: @attempts, to_beat: @to_beat })
   claim @attempts.any(attempt => attempt.run.who == run.who)
 
+  claim if old @find(run.who) is none {
+    @attempts.last() == Attempt(run, @notch, to_beat: old @to_beat)
+  }
+
   // No go that's under way is dropped, or has its slate wiped.
   claim @attempts.size == old @attempts.size + (if old @find(run.who) is none { 1 } else { 0 })
   claim every i, was in old @attempts {

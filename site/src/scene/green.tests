@@ -39,6 +39,20 @@ test "a creeper stays clear while the bar falls past it, lies in front of it and
   expect falling > 0 and lying > 0 and lifting > 0
 }
 
+test "at a wedding the bar has slid down to its new notch before Grandmother gets there" {
+  notch = each(1, 2, 3, 40, 9_999)
+  var village = village_at(notch, 1), ticks_beneath = 0
+  while village.contest.record < notch {
+    village.tick()
+    if village.contest.attempts.any(it => top_between_ends(it.figure) > 0) {
+      ticks_beneath += 1
+      expect is_painted_at(village.contest, height(notch))
+    }
+  }
+
+  expect ticks_beneath > 60
+}
+
 test "everyone on the green is painted once, whether or not it's their turn" {
   set_time_limit(120s)
   var village = Village(1)
