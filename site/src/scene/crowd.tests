@@ -10,6 +10,19 @@ test "a tap finds whoever is drawn there" {
   expect who_is_at(village, (0, -100)) is none
 }
 
+test "a tap on the vicar's face sends him, and not Grandmother behind him" {
+  var village = Village(1)
+  while village.hour < 270 { village.tick() }
+  village.send(:vicar)
+  for _ in 0..60 { village.tick() }
+  expect village.resident(:vicar)?.spot == (365, -16)
+  expect village.resident(:grandmother)?.spot == (400, 58)
+  expect who_is_at(village, (400, 165)) == Who.grandmother
+  for x in 350..=376 {
+    for y in 105..=131 { expect who_is_at(village, (F64(x), F64(y))) == Who.vicar }
+  }
+}
+
 test "nobody brushes the bar on the way to a turn, or on the way home" {
   set_time_limit(3m)
   (seed, notch) = each((1, 1), (2, 1), (3, 4), (4, 40))
