@@ -1,6 +1,10 @@
 import random
+import ../crayon/curves { between }
 import ../rules/bar { touches }
+import ../rules/figure { Point }
+import ../rules/fill { covers }
 import ../village/village { village_at }
+import ./green { figures_on_the_green }
 
 test "a tap finds whoever is drawn there" {
   village = Village(1)
@@ -21,6 +25,59 @@ test "a tap on the vicar's face sends him, and not Grandmother behind him" {
   for x in 350..=376 {
     for y in 105..=131 { expect who_is_at(village, (F64(x), F64(y))) == Who.vicar }
   }
+}
+
+// The cast as the picture has them, from the back to the front.
+fn as_painted(village: Village) -> List<(Who, Figure)> {
+  figures = figures_on_the_green(village)
+  cast = village.residents.map(it => {
+    attempt = village.contest.attempts.first_where(attempt => attempt.run.who == it.who)
+    (it.who, attempt?.figure else standing(village, it))
+  })
+
+  cast.sorted_by(((_, figure)) => figures.find(figure) else -1)
+}
+
+// Walks along every stroke, to see whether wax comes within `slack` centimeters of the target.
+fn has_wax_at(figure: Figure, target: Point, slack: F64) -> Bool {
+  for mark in figure.marks {
+    if covers(mark, target) { return true }
+    for i, from in mark.points {
+      to = mark.point_after(i)
+      for step in 0..=20 {
+        tip = between((in_cm(from.x), in_cm(from.y)), (in_cm(to.x), in_cm(to.y)), F64(step) / 20.0)
+        gap = distance(tip, (in_cm(target.x), in_cm(target.y))) - in_cm(mark.radius)
+        if gap < slack { return true }
+      }
+    }
+  }
+
+  false
+}
+
+test "in any crowd, a tap on someone's wax finds whoever is painted on top" {
+  set_time_limit(3m)
+  seed = each(1..=2)
+  var dice = random.new(seed), village = Village(seed), overlaps = 0
+  while village.day < 12 {
+    village.send(village.residents[dice.below(village.residents.size)].who)
+    for _ in 0..120 { village.tick() }
+    cast = as_painted(village).filter(((who, _)) => village.can_send(who))
+    for (_, figure) in cast {
+      points = figure.marks.flat_map(mark => mark.points)
+      near = points[dice.below(points.size)]
+      target = Point { x: near.x + dice.below(8_000), y: near.y + dice.below(8_000) }
+      hit = cast.filter(it => has_wax_at(it.1, target, 1))
+      (on_top, drawing) = hit.last() else continue
+
+      // The walk is too rough to settle a tap on the very edge.
+      if not has_wax_at(drawing, target, 0) { continue }
+      expect who_is_at(village, (in_cm(target.x), in_cm(target.y))) == on_top
+      if hit.size > 1 { overlaps += 1 }
+    }
+  }
+
+  expect overlaps > 20
 }
 
 test "nobody brushes the bar on the way to a turn, or on the way home" {
