@@ -32,6 +32,13 @@ pub fn distance(from: Spot, to: Spot) -> F64 {
   (across * across + up * up).sqrt()
 }
 
+// The spot on a straight stretch that's nearest to the target.
+pub fn nearest_between(from: Spot, to: Spot, target: Spot) -> Spot {
+  if from == to { return from }
+  along = (target.0 - from.0) * (to.0 - from.0) + (target.1 - from.1) * (to.1 - from.1)
+  between(from, to, (along / distance(from, to).powi(2)).clamp(0.0, 1.0))
+}
+
 pub fn turn(spot: Spot, angle: F64) -> Spot {
   (cos, sin) = (angle.cos(), angle.sin())
   (spot.0 * cos - spot.1 * sin, spot.0 * sin + spot.1 * cos)

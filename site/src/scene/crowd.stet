@@ -1,9 +1,10 @@
 // Everyone who isn't at the bar, and who is under the pointer.
 import ../cast/portraits { portrait }
-import ../crayon/curves { Spot, distance }
-import ../crayon/sketch { Sketch, in_cm }
+import ../crayon/curves { Spot, distance, nearest_between }
+import ../crayon/sketch { in_cm, in_units }
 import ../rules/cast { Who }
-import ../rules/figure { Figure }
+import ../rules/figure { Figure, Point }
+import ../rules/fill { covers }
 import ../village/resident { Resident }
 import ../village/village { Village }
 
@@ -11,10 +12,19 @@ import ../village/village { Village }
 const fingertip = 32.0
 
 // These are listed from the back of the green to the front.
-pub fn bystanders(village: Village) -> List<Resident> {
+fn bystanders(village: Village) -> List<Resident> {
   village.residents
     .filter(it => village.contest.find(it.who) is none)
     .sorted_by(it => -it.spot.1.to_int_clamped(-999, 999))
+}
+
+// These are painted behind anyone who is at the bar, and those on the near side in front.
+pub fn far_side(village: Village) -> List<Resident> {
+  bystanders(village).filter(it => not it.is_aloft and it.spot.1 > 0.0)
+}
+
+pub fn near_side(village: Village) -> List<Resident> {
+  bystanders(village).filter(it => not it.is_aloft and it.spot.1 <= 0.0)
 }
 
 pub fn standing(village: Village, resident: Resident) -> Figure {
@@ -28,17 +38,13 @@ pub fn standing(village: Village, resident: Resident) -> Figure {
     .inked(version: village.version())
 }
 
+// This is whoever is painted on top there, or else whoever is nearest.
 pub fn who_is_at(village: Village, spot: Spot) -> Who? {
   var nearest: Who? = none, least = fingertip
-  for resident in village.residents {
-    if not village.can_send(resident.who) or distance(resident.spot, spot) > 260.0 { continue }
-    gap = match village.contest.find(resident.who) {
-      some(index) => gap_to(village.contest.attempts[index].figure, spot)
-      none => gap_to(standing(village, resident), spot)
-    }
-
-    if gap < least {
-      nearest = resident.who
+  for (who, figure) in back_to_front(village) {
+    gap = gap_to(figure, spot)
+    if gap <= least and village.can_send(who) {
+      nearest = who
       least = gap
     }
   }
@@ -46,13 +52,25 @@ pub fn who_is_at(village: Village, spot: Spot) -> Who? {
   nearest
 }
 
+fn back_to_front(village: Village) -> List<(Who, Figure)> {
+  behind = village.residents.filter(it => it.is_aloft) + far_side(village)
+  behind.map(it => (it.who, standing(village, it)))
+    + village.contest.attempts.map(it => (it.run.who, it.figure))
+    + near_side(village).map(it => (it.who, standing(village, it)))
+}
+
+// This is 0 anywhere on the figure's wax.
 fn gap_to(figure: Figure, spot: Spot) -> F64 {
   var least = F64.infinity()
   for mark in figure.marks {
-    for point in mark.points {
-      least = min(least, distance((in_cm(point.x), in_cm(point.y)), spot))
+    if covers(mark, Point { x: in_units(spot.0), y: in_units(spot.1) }) { return 0.0 }
+    for i, point in mark.points {
+      tip = nearest_between(spot_of(point), spot_of(mark.point_after(i)), spot)
+      least = min(least, distance(tip, spot) - in_cm(mark.radius))
     }
   }
 
-  least
+  max(least, 0.0)
 }
+
+fn spot_of(point: Point) -> Spot { (in_cm(point.x), in_cm(point.y)) }

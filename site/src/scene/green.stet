@@ -3,7 +3,7 @@ import ../rules/bar { half_length }
 import ../rules/contest { Contest }
 import ../rules/figure { Figure }
 import ../village/village { Village }
-import ./crowd { bystanders, standing }
+import ./crowd { far_side, near_side, standing }
 import ./posts
 import ./ribbons { ribbons }
 import ./signs
@@ -29,8 +29,7 @@ pub fn figures_on_the_green(village: Village) -> List<Figure> {
 }
 
 fn behind_the_path(village: Village) -> List<Figure> {
-  crowd = bystanders(village).filter(it => not it.is_aloft and it.spot.1 > 0.0)
-  var figures = crowd.map(it => standing(village, it))
+  var figures = far_side(village).map(it => standing(village, it))
   figures.push(posts.far_post(village.contest).inked(version: village.version()))
   figures
 }
@@ -43,8 +42,7 @@ fn in_front_of_the_bar(village: Village) -> List<Figure> {
     posts.birds(contest, seconds).inked(version: version),
   ]
 
-  crowd = bystanders(village).filter(it => not it.is_aloft and it.spot.1 <= 0.0)
-  figures.append(crowd.map(it => standing(village, it)))
+  figures.append(near_side(village).map(it => standing(village, it)))
   figures.push(signs.record_board(contest.record).inked(wobble: 0.5))
   figures.push(signs.clonk(contest.bar).inked(version: version))
   figures
