@@ -66,6 +66,7 @@ pub fn caption(village: Village) -> Text {
   }
 
   if contest.attempts.first() is some(attempt) { return about_creeper(attempt) }
+  if contest.bar != :up { return "The birds put the bar back." }
   if village.month() == :june { return "Nobody has the heart to take the bar down." }
   if village.hour >= nightfall {
     "Night falls, and the bar stays up."
@@ -83,11 +84,14 @@ fn marriage(village: Village) -> Text {
 fn about_attempt(village: Village, attempt: Attempt) -> Text {
   who = attempt.run.who
   if who == :grandmother { return about_grandmother(village, attempt) }
+
+  // A hat can be over the bar just before its wearer walks into it.
+  is_past_the_middle = village.resident(who)?.side() == attempt.run.from.opposite()
   match attempt.verdict {
     :knocked => knocking(who) else "Clonk! Down comes the bar."
-    :went_over => "Over is not the same as under."
-    :cleared if who is :first_wed | :second_wed => "{name_of(village, who)} {trying(who)}"
-    :cleared => trying(who)
+    :went_over if is_past_the_middle => "Over is not the same as under."
+    _ if who is :first_wed | :second_wed => "{name_of(village, who)} {trying(who)}"
+    else => trying(who)
   }
 }
 
