@@ -1,7 +1,9 @@
 import ../crayon/curves { distance }
 import ../rules/bar { touches }
 import ../rules/cast { Who }
+import ../rules/fill { covers }
 import ../village/village { Village }
+import ./crowd { standing }
 import ./green { figures_on_the_green }
 import ./weather { wind }
 
@@ -54,4 +56,20 @@ test "the busiest year has room for all its ribbons, and they're all painted" {
   painted =
     ribbons(all, fullest.seconds(), wind(fullest.weather())).inked(version: fullest.version())
   expect figures_on_the_green(fullest).has(painted)
+}
+
+test "no ribbon hangs over the vicar at the wedding that ends a busy year" {
+  set_time_limit(120s)
+  var village = Village(1)
+  while village.contest.ribbons.size < 88 {
+    if village.hour == 519 { village.send(:sun) }
+    village.send(:grandmother)
+    village.tick()
+  }
+
+  vicar = standing(village, village.resident(:vicar) else panic("no vicar"))
+  figures = figures_on_the_green(village)
+  later = figures[(figures.find(vicar) else panic("he isn't painted")) + 1..]
+  curls = later.flat_map(figure => figure.marks).filter(mark => mark.crayon == :purple)
+  expect not curls.any(curl => curl.points.any(point => vicar.marks.any(it => covers(it, point))))
 }
