@@ -1,5 +1,6 @@
 import random
 import ../rules/bar { fits_beneath, height }
+import ../rules/fill { covers }
 import ../rules/flatness { top_between_ends }
 import ../village/village { village_at }
 import ./striped_bar { extent, is_painted_at }
@@ -63,6 +64,35 @@ test "everyone on the green is painted once, whether or not it's their turn" {
       attempt = village.contest.attempts.first_where(attempt => attempt.run.who == it.who)
       upright = standing(village, it)
       expect figures.count(figure => figure == upright or figure == attempt?.figure) == 1
+    }
+  }
+}
+
+fn is_drawn_over(upper: Figure, lower: Figure) -> Bool {
+  (left, right, bottom, top) = extent(lower)
+  upper.marks.any(mark => {
+    nearby = mark.points.filter(point => left < point.x < right and bottom < point.y < top)
+    nearby.any(point => lower.marks.any(it => covers(it, point)))
+  })
+}
+
+test "only the cast are painted over anyone who is standing still, even in the busiest years" {
+  set_time_limit(3m)
+  var village = Village(1)
+  while village.day < 25 {
+    for _ in 0..150 {
+      if village.hour == 519 { village.send(:sun) }
+      village.send(:grandmother)
+      village.tick()
+    }
+
+    figures = figures_on_the_green(village)
+    crowd = far_side(village) + near_side(village)
+    cast = crowd.map(it => standing(village, it)) + village.contest.attempts.map(it => it.figure)
+    for figure in crowd.filter(it => it.stride == 0.0).map(it => standing(village, it)) {
+      for later in figures[(figures.find(figure) else panic("someone isn't painted"))..] {
+        expect cast.has(later) or not is_drawn_over(later, figure)
+      }
     }
   }
 }
