@@ -5,7 +5,7 @@ import ../rules/figure { Figure }
 import ../village/village { Village }
 import ./crowd { far_side, near_side, standing }
 import ./posts
-import ./ribbons { ribbons }
+import ./ribbons
 import ./signs
 import ./striped_bar { painted_bar }
 import ./weather { wind }
@@ -29,7 +29,10 @@ pub fn figures_on_the_green(village: Village) -> List<Figure> {
 }
 
 fn behind_the_path(village: Village) -> List<Figure> {
-  var figures = far_side(village).map(it => standing(village, it))
+  // The strings run back to the trees, so they're behind everyone.
+  strings = ribbons.on_strings(village.contest.ribbons, village.seconds(), wind(village.weather()))
+  var figures: List<Figure> = [strings.inked(version: village.version())]
+  figures.append(far_side(village).map(it => standing(village, it)))
   figures.push(posts.far_post(village.contest).inked(version: village.version()))
   figures
 }
@@ -38,7 +41,7 @@ fn in_front_of_the_bar(village: Village) -> List<Figure> {
   contest = village.contest
   (seconds, version) = (village.seconds(), village.version())
   var figures: List<Figure> = [
-    ribbons(contest.ribbons, seconds, wind(village.weather())).inked(version: version),
+    ribbons.on_posts(contest.ribbons, seconds, wind(village.weather())).inked(version: version),
     posts.birds(contest, seconds).inked(version: version),
   ]
 

@@ -9,25 +9,36 @@ const knots_per_post = 7
 const knots_per_lap = 13
 const knots_per_string = 2 * knots_per_lap
 
-pub fn ribbons(all: [Ribbon], seconds: F64, wind: F64) -> Sketch {
+pub fn on_posts(all: [Ribbon], seconds: F64, wind: F64) -> Sketch {
   var sketch = Sketch()
-  for index in 2 * knots_per_post..all.size {
-    (string, place) = place_on_strings(index)
-    if place > 0 { continue }
-    spots = List.filled_by(9, i => on_string(side_of(index), string, F64(i) / 8.0))
-    sketch.curve(:brown, spots, width: 2)
-  }
-
-  for index, ribbon in all {
-    (x, y) = knot(index)
-
-    // Those on the posts stream outward, which keeps them clear of the bar.
-    angle = if index / 2 < knots_per_post { 1.35 * side_of(index) } else { wind }
-    flutter = (0.08 + 0.2 * wind) * (seconds * 3.0 + F64(index)).sin()
-    sketch.add(scribbled(ribbon, index).turned(angle + flutter).moved(x, y))
+  for index in 0..min(2 * knots_per_post, all.size) {
+    sketch.add(tied(all[index], index, seconds, wind))
   }
 
   sketch
+}
+
+pub fn on_strings(all: [Ribbon], seconds: F64, wind: F64) -> Sketch {
+  var strings = Sketch(), ribbons = Sketch()
+  for index in 2 * knots_per_post..all.size {
+    ribbons.add(tied(all[index], index, seconds, wind))
+    (string, place) = place_on_strings(index)
+    if place > 0 { continue }
+    spots = List.filled_by(9, i => along_string(side_of(index), string, F64(i) / 8.0))
+    strings.curve(:brown, spots, width: 2)
+  }
+
+  strings.add(ribbons)
+  strings
+}
+
+fn tied(ribbon: Ribbon, index: Int, seconds: F64, wind: F64) -> Sketch {
+  (x, y) = knot(index)
+
+  // Those on the posts stream outward, which keeps them clear of the bar.
+  angle = if index / 2 < knots_per_post { 1.35 * side_of(index) } else { wind }
+  flutter = (0.08 + 0.2 * wind) * (seconds * 3.0 + F64(index)).sin()
+  scribbled(ribbon, index).turned(angle + flutter).moved(x, y)
 }
 
 fn side_of(index: Int) -> F64 {
@@ -41,7 +52,7 @@ pub fn knot(index: Int) -> Spot {
 
   (string, place) = place_on_strings(index)
   gaps = F64(place % knots_per_lap + 1) + 0.53 * F64(place / knots_per_lap)
-  on_string(side_of(index), string, gaps / F64(knots_per_lap + 1))
+  along_string(side_of(index), string, gaps / F64(knots_per_lap + 1))
 }
 
 // Which of its side's strings a ribbon is on, and how many were tied to that string before it.
@@ -51,7 +62,7 @@ fn place_on_strings(index: Int) -> (Int, Int) {
 }
 
 // Each string swags below the one before, and is tied lower on the tree.
-fn on_string(side: F64, string: Int, along: F64) -> Spot {
+fn along_string(side: F64, string: Int, along: F64) -> Spot {
   (x, y) = between((post_x, post_top), (650, 348.0 - 50.0 * F64(string)), along)
   (side * x, y - (50.0 + 270.0 * F64(string)) * along * (1.0 - along))
 }

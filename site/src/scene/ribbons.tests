@@ -7,6 +7,12 @@ import ./crowd { standing }
 import ./green { figures_on_the_green }
 import ./weather { wind }
 
+fn ribbons(all: [Ribbon], seconds: F64, breeze: F64) -> Sketch {
+  var sketch = on_posts(all, seconds, breeze)
+  sketch.add(on_strings(all, seconds, breeze))
+  sketch
+}
+
 test "each attempt has a bow in its own color" (all: List<Ribbon>) {
   plain = all.map(ribbon => Ribbon { ..ribbon, is_record: false })
   bows = ribbons(plain, 0, 0).inked().marks.filter(mark => mark.style == :shape)
@@ -53,9 +59,10 @@ test "the busiest year has room for all its ribbons, and they're all painted" {
 
   all = fullest.contest.ribbons
   expect 66 < all.size <= room
-  painted =
-    ribbons(all, fullest.seconds(), wind(fullest.weather())).inked(version: fullest.version())
-  expect figures_on_the_green(fullest).has(painted)
+  (seconds, breeze) = (fullest.seconds(), wind(fullest.weather()))
+  for sketch in [on_posts(all, seconds, breeze), on_strings(all, seconds, breeze)] {
+    expect figures_on_the_green(fullest).has(sketch.inked(version: fullest.version()))
+  }
 }
 
 test "no ribbon hangs over the vicar at the wedding that ends a busy year" {
