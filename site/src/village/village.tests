@@ -237,3 +237,13 @@ test "after fifteen years she's fifteen notches down, and the creepers have alwa
     == 30
   expect village.contest.ribbons.size == 12 * 3 + 2
 }
+
+test "at a low notch, the postman's letters don't stick through a bar that stays up" {
+  var village = village_at(20, 1)
+  while village.day < 3 {
+    village.send(:postman)
+    village.tick()
+    letters = village.litter.sketch(village.ticks).inked()
+    expect village.contest.bar != :up or not bar.touches(letters, village.contest.notch)
+  }
+}
