@@ -1,5 +1,5 @@
 import random
-import ../rules/bar { fits_beneath, height }
+import ../rules/bar { fits_beneath, height, touches }
 import ../rules/fill { covers }
 import ../rules/flatness { top_between_ends }
 import ../village/village { village_at }
@@ -94,5 +94,24 @@ test "only the cast are painted over anyone who is standing still, even in the b
         expect cast.has(later) or not is_drawn_over(later, figure)
       }
     }
+  }
+}
+
+test "nothing on the green is painted on a bar that's up, except its posts" {
+  set_time_limit(5m)
+  var village = village_at(each(1, 6, 20, 9_999), 1)
+  while village.day < 12 {
+    for _ in 0..7 { village.tick() }
+    contest = village.contest
+
+    // At a wedding it's still sliding down.
+    if contest.bar != :up or not is_painted_at(contest, height(contest.notch)) { continue }
+    on_the_bar = figures_on_the_green(village).filter(figure => touches(figure, contest.notch))
+    expect on_the_bar.size == 3
+    expect on_the_bar == [
+      posts.far_post(contest).inked(version: village.version()),
+      posts.near_post(contest).inked(version: village.version()),
+      painted_bar(contest),
+    ]
   }
 }
