@@ -10,6 +10,9 @@ const drop_interval = 10
 const falling_time = 32.0
 const lifetime = 420
 
+// No scrap reaches this many centimeters from its middle, however it's turned.
+const reach = 23.0
+
 type Scrap = letter | straw | note | bauble | petal
 
 table scrap_from(who: Who) -> Scrap? {
@@ -28,14 +31,15 @@ pub type Litter { dropped: List<Dropped> = [] }
 pub fn Litter.new() -> Litter { Litter {} }
 
 // This is called on every tick that someone spends leaning right back.
-pub fn Litter.shake(edit self, who: Who, from: Spot, tick: Int) {
+pub fn Litter.shake(edit self, who: Who, pocket: Spot, bar_height: F64, tick: Int) {
   scrap = scrap_from(who) else return
+  from = (pocket.0, min(pocket.1, bar_height - reach))
   if tick % drop_interval == 0 { @dropped.push(Dropped { scrap, from, tick }) }
 }
 
 pub fn Litter.sweep(edit self, now: Int) { @dropped.retain(it => now - it.tick < lifetime) }
 
-// Everything flutters down and toward the front, so none of it goes near the bar.
+// Everything starts below the bar, and flutters down and toward the front.
 pub fn Litter.sketch(self, now: Int) -> Sketch {
   var sketch = Sketch()
   for it in @dropped {
@@ -71,8 +75,8 @@ fn drawn(scrap: Scrap) -> Sketch {
 test "the postman's letters land on the grass, and are gone by evening" {
   var litter = Litter()
   for tick in 1..=30 {
-    litter.shake(:postman, (0, 50), tick)
-    litter.shake(:grandmother, (0, 50), tick)
+    litter.shake(:postman, (0, 50), 96, tick)
+    litter.shake(:grandmother, (0, 50), 96, tick)
   }
 
   expect litter.dropped.map(it => it.scrap) == [Scrap.letter, :letter, :letter]

@@ -255,7 +255,9 @@ fn Village.advance_attempt(edit self, index: Int) {
   runner.flattest = if @contest.attempts[index].step == 0 { top } else { min(runner.flattest, top) }
   runner.spot = frame.spot()
   @residents[at] = runner
-  if pose.lean > 0.9 { @litter.shake(who, (runner.spot.0, 0.55 * top), @ticks) }
+  if pose.lean > 0.9 {
+    @litter.shake(who, (runner.spot.0, 0.55 * top), frame.bar_height, @ticks)
+  }
 
   if @contest.advance(index, sketch.inked(version: @version())) is some(ribbon) {
     @react(ribbon, runner)
