@@ -32,8 +32,8 @@ pub fn Sheet.pixels(self) -> Int { @pen.canvas.width }
 
 pub fn Sheet.paint(self, figure: Figure, opacity: F64 = 1.0) {
   claim if opacity == 1.0 { Sheet.paint_mark.calls.size == figure.marks.size }
-  claim before Sheet.paint_mark(_, mark, _) {
-    figure.marks.get(Sheet.paint_mark.calls.size) == mark
+  claim before Sheet.paint_mark(_, mark, strength) {
+    figure.marks.get(Sheet.paint_mark.calls.size) == mark and identical(strength, opacity)
   }
 
   if opacity <= 0.0 { return }

@@ -1,8 +1,8 @@
 // One go at the bar. It's judged by nothing but its drawing, one frame at a time.
-import ./bar { Notch, fits_beneath, pressed_under, touches, what_fits_does_not_touch }
+import ./bar { Notch, fits_beneath, height, pressed_under, touches, what_fits_does_not_touch }
 import ./cast { Who }
 import ./figure { Figure }
-import ./flatness { Level, pressed_below, sky_high, stays_below, top_between_ends }
+import ./flatness { Level, is_only_pressed, pressed_below, sky_high, stays_below, top_between_ends }
 
 // The way from one side of the bar to the other has this many steps.
 pub const course = 1680
@@ -74,6 +74,9 @@ pub fn Attempt.advance(edit self, take drawing: Figure) -> Bool {
   claim @run == old @run and @notch == old @notch and @step == old @next_step()
   claim if @run.who != :grandmother { @figure == old drawing }
   claim @top == max(old @top, top_between_ends(@figure)) and @to_beat == old @to_beat
+
+  // Grandmother never gets under by vanishing, stepping aside or sinking further than she has to.
+  claim is_only_pressed(@figure, old drawing, min(@to_beat, height(@notch)))
 
   // It stays clear for just as long as every frame fits, and only a touch is ever a knock.
   claim (@verdict == :cleared) == (old @verdict == :cleared and fits_beneath(@figure, @notch))

@@ -1,7 +1,9 @@
 // Where the bar is, and what it means to touch it or to fit beneath it.
 import ./figure { Figure, Mark, Point, Radius, farthest }
 import ./fill { all_or_none_is_covered, covers }
-import ./flatness { Level, ironed, mark_stays_below, stays_below }
+import ./flatness {
+  Level, ironed, is_only_pressed, mark_is_only_pressed, mark_stays_below, stays_below,
+}
 import ./zone { Zone, taller_zone_is_crossed_too }
 
 part contact
@@ -102,7 +104,7 @@ pub proof fn what_fits_does_not_touch(figure: Figure, notch: Notch) {
 // Grandmother's secret. Any mark that wouldn't fit is ironed down until it does.
 pub fn pressed_under(figure: Figure, notch: Notch) -> Figure {
   claim fits_beneath(result, notch)
-  claim result.marks.size == figure.marks.size
+  claim is_only_pressed(result, figure, height(notch))
   claim if fits_beneath(figure, notch) { result == figure }
   claim every level: Level {
     if stays_below(figure, level) { stays_below(result, level) }
@@ -113,7 +115,7 @@ pub fn pressed_under(figure: Figure, notch: Notch) -> Figure {
 
 fn pressed_mark(mark: Mark, notch: Notch) -> Mark {
   claim not enters(result, on_or_over_bar(notch, result.radius))
-  claim result.points.size == mark.points.size
+  claim mark_is_only_pressed(result, mark, height(notch))
   claim enters(mark, on_or_over_bar(notch, mark.radius)) or result == mark
   claim every level: Level {
     if mark_stays_below(mark, level) { mark_stays_below(result, level) }
