@@ -100,6 +100,23 @@ pub fn Village.tick(edit self) {
   claim begins_with(@contest.ribbons, ribbons_kept(old self, @day))
   claim is_any_fall_explained(@contest, ribbons_kept(old self, @day).size)
 
+  // No day dawns unless Grandmother sets off.
+  claim if @day == old @day {
+    @hour >= old @hour
+  } else {
+    old @hour >= day_length - 1
+      and (@day, @hour) == (old @day + 1, 0)
+      and has_a_go(:grandmother, @contest, ribbons_kept(old self, @day).size)
+  }
+
+  // The bar goes one notch down as noon passes in June, and at no other time.
+  claim @contest.notch
+    == if old @month() == :june and old @hour <= noon < @hour {
+      min(old @contest.notch + 1, bar.last_notch)
+    } else {
+      old @contest.notch
+    }
+
   @ticks += 1
   @contest.tend_bar()
   @keep_time()
@@ -125,6 +142,12 @@ spec fn is_any_fall_explained(contest: Contest, earlier_ribbons: Int) -> Bool {
   contest.bar is not :fallen(_)
     or (any attempt in contest.attempts { attempt.verdict == :knocked })
     or any i, ribbon in contest.ribbons { i >= earlier_ribbons and ribbon.verdict == :knocked }
+}
+
+// They're on their run, or have only just been given their ribbon.
+spec fn has_a_go(who: Who, contest: Contest, earlier_ribbons: Int) -> Bool {
+  (any attempt in contest.attempts { attempt.run.who == who })
+    or any i, ribbon in contest.ribbons { i >= earlier_ribbons and ribbon.who == who }
 }
 
 // The clock waits for Grandmother at dawn and at the wedding, so no crowd can make her miss either.
@@ -227,6 +250,10 @@ fn Village.advance_attempts(edit self) {
   claim @day == old @day and @contest.record >= old @contest.record
   claim begins_with(@contest.ribbons, old @contest.ribbons)
   claim is_any_fall_explained(@contest, old @contest.ribbons.size)
+  claim @hour == old @hour and @contest.notch == old @contest.notch
+  claim every attempt in old @contest.attempts {
+    has_a_go(attempt.run.who, @contest, old @contest.ribbons.size)
+  }
 
   for index in reverse 0..@contest.attempts.size { @advance_attempt(index) }
 }
@@ -236,6 +263,13 @@ fn Village.advance_attempt(edit self, index: Int) {
   claim begins_with(@contest.ribbons, old @contest.ribbons)
   claim every earlier in 0..=old @contest.ribbons.size {
     if is_any_fall_explained(old @contest, earlier) { is_any_fall_explained(@contest, earlier) }
+  }
+
+  claim @hour == old @hour and @contest.notch == old @contest.notch
+  claim every anyone: Who {
+    every earlier in 0..=old @contest.ribbons.size {
+      if has_a_go(anyone, old @contest, earlier) { has_a_go(anyone, @contest, earlier) }
+    }
   }
 
   shock = if @contest.bar is :fallen(ticks) { ramp(F64(ticks), 0, 22) } else { 0.0 }
