@@ -9,6 +9,8 @@ pub fn Line.in_order(self) -> List<Who> { @tapped + @invited }
 
 pub fn Line.has(self, who: Who) -> Bool { @tapped.has(who) or @invited.has(who) }
 
+pub spec fn Line.was_tapped(self, who: Who) -> Bool { @tapped.has(who) }
+
 pub fn Line.invite(edit self, who: Who) {
   if not @has(who) { @invited.push(who) }
 }

@@ -83,6 +83,15 @@ pub fn Village.can_send(self, who: Who) -> Bool {
 
 pub fn Village.send(edit self, who: Who) {
   claim @contest == old @contest
+  claim every other: Who {
+    if old @line.was_tapped(other) { @line.was_tapped(other) }
+  }
+
+  // Anyone on the ground can be sent, unless they're already dashing at the bar.
+  claim if old @resident(who) is some(resident) and not resident.is_aloft and who != :sun {
+    @line.was_tapped(who)
+      or any it in @contest.attempts { it.run.who == who and it.run.pace != :creeping }
+  }
 
   if not @can_send(who) { return }
   if @contest.attempts.any(it => it.run.who == who and it.run.pace != :creeping) { return }
@@ -107,6 +116,14 @@ pub fn Village.tick(edit self) {
     old @hour >= day_length - 1
       and (@day, @hour) == (old @day + 1, 0)
       and has_a_go(:grandmother, @contest, ribbons_kept(old self, @day).size)
+  }
+
+  // A tap is kept until they have their go. Grandmother's own will do, if that's about to begin.
+  claim every who: Who {
+    if old @line.was_tapped(who) and not @line.was_tapped(who) {
+      has_a_go(who, @contest, ribbons_kept(old self, @day).size)
+        or (who == :grandmother and @is_grandmother_due(head_start))
+    }
   }
 
   // The bar goes one notch down as noon passes in June, and at no other time.
@@ -152,6 +169,10 @@ spec fn has_a_go(who: Who, contest: Contest, earlier_ribbons: Int) -> Bool {
 
 // The clock waits for Grandmother at dawn and at the wedding, so no crowd can make her miss either.
 fn Village.keep_time(edit self) {
+  claim every anyone: Who {
+    if old @line.was_tapped(anyone) { @line.was_tapped(anyone) }
+  }
+
   if @contest.attempts.any(it => it.run.pace == :stately) or @is_grandmother_due(0) { return }
   if @hour >= dusk and @residents.any(it => it.who == :sun and not it.is_aloft) { return }
   @hour += 1
@@ -178,6 +199,12 @@ fn Village.start_next_go(edit self) {
   claim @contest.record == old @contest.record and @contest.bar == old @contest.bar
   claim @contest.ribbons == ribbons_kept(old self, @day)
   claim if @contest.bar != :up { @contest.attempts == old @contest.attempts }
+  claim every anyone: Who {
+    if old @line.was_tapped(anyone) and not @line.was_tapped(anyone) {
+      @contest.find(anyone) is not none
+        or (anyone == :grandmother and @is_grandmother_due(head_start))
+    }
+  }
 
   if not @contest.is_open() { return }
   if @residents.first_where(it => it.is_ready() and @wants_to_creep(it.who)) is some(creeper) {

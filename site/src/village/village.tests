@@ -205,6 +205,27 @@ test "a snowman who is hurried knocks the bar off, and then does it his own way"
   expect his.map(go => go.ribbon.verdict) == [:knocked, :cleared]
 }
 
+test "if everyone is tapped as the page opens, Grandmother wins first, and then they go in turn" {
+  var village = Village(1)
+  tapped: List<Who> = [:vicar, :dog, :second_wed, :tuba, :postman, :geese, :first_wed]
+  for who in tapped { village.send(who) }
+  village.send(:sun)
+  goes = watch(edit village, 5).map(go => go.ribbon)
+  expect goes[0].is_record
+  theirs = goes.map(go => go.who).filter(who => who is not :grandmother | :sunflowers)
+  expect theirs[..8] == [Who.sun] + tapped
+}
+
+test "a creeper who is tapped makes a dash for it" {
+  set_time_limit(120s)
+  var village = Village(1)
+  who = each(Who.sunflowers, Who.snowman)
+  while village.contest.find(who) is none { village.tick() }
+  village.send(who)
+  village.tick()
+  expect village.contest.attempts.map(it => (it.run.who, it.run.pace)) == [(who, :brisk)]
+}
+
 test "a seed and the same taps give the same year again, and another seed gives another" {
   set_time_limit(120s)
   years = [7, 7, 8].map(seed => {
