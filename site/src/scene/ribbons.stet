@@ -10,18 +10,20 @@ const knots_per_lap = 13
 const knots_per_string = 2 * knots_per_lap
 
 pub fn on_posts(all: [Ribbon], seconds: F64, wind: F64) -> Sketch {
+  hung = as_hung(all)
   var sketch = Sketch()
-  for index in 0..min(2 * knots_per_post, all.size) {
-    sketch.add(tied(all[index], index, seconds, wind))
+  for index in 0..min(2 * knots_per_post, hung.size) {
+    sketch.add(tied(hung[index], index, seconds, wind))
   }
 
   sketch
 }
 
 pub fn on_strings(all: [Ribbon], seconds: F64, wind: F64) -> Sketch {
+  hung = as_hung(all)
   var strings = Sketch(), ribbons = Sketch()
-  for index in 2 * knots_per_post..all.size {
-    ribbons.add(tied(all[index], index, seconds, wind))
+  for index in 2 * knots_per_post..hung.size {
+    ribbons.add(tied(hung[index], index, seconds, wind))
     (string, place) = place_on_strings(index)
     if place > 0 { continue }
     spots = List.filled_by(9, i => along_string(side_of(index), string, F64(i) / 8.0))
@@ -30,6 +32,18 @@ pub fn on_strings(all: [Ribbon], seconds: F64, wind: F64) -> Sketch {
 
   strings.add(ribbons)
   strings
+}
+
+// Rosettes take the first knots on the posts, and change places with the ribbons that were there.
+fn as_hung(all: [Ribbon]) -> List<Ribbon> {
+  var hung: List<Ribbon> = all, rosettes = 0
+  for index, ribbon in all {
+    if not ribbon.is_record { continue }
+    hung.swap(rosettes, index)
+    rosettes += 1
+  }
+
+  hung
 }
 
 fn tied(ribbon: Ribbon, index: Int, seconds: F64, wind: F64) -> Sketch {

@@ -80,3 +80,19 @@ test "no ribbon hangs over the vicar at the wedding that ends a busy year" {
   curls = later.flat_map(figure => figure.marks).filter(mark => mark.crayon == :purple)
   expect not curls.any(curl => curl.points.any(point => vicar.marks.any(it => covers(it, point))))
 }
+
+test "both rosettes are on the posts at the second wedding, and no ribbon is lost to make room" {
+  set_time_limit(120s)
+  var village = Village(7)
+  while village.contest.record < 2 { village.tick() }
+  all = village.contest.ribbons
+  expect all.size == 40 and all[39].is_record
+
+  marks = ribbons(all, 0, 0).inked().marks
+  rosettes = marks.filter(mark => mark.crayon == :gold and mark.points.size > 50)
+  expect rosettes.size == 2
+  expect rosettes.all(it => it.points.all(point => (point.x.abs() - 67_000).abs() < 20_000))
+  for ribbon in all {
+    expect as_hung(all).count(it => it == ribbon) == all.count(it => it == ribbon)
+  }
+}
