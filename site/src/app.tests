@@ -192,3 +192,18 @@ test "a challenger is painted as he goes at the bar" {
   wait(2750ms)
   expect shows_uniform(tab, 60)
 }
+
+test "the month's name stands out from the sky at night" {
+  set_time_limit(120s)
+  tab = open_village()
+  tab.click("Hurry the year")
+  wait_for(tab, "#date", "July, year 1")
+  tab.click("Hurry the year")
+  wait_for(tab, ".caption", "Night falls, and the bar stays up.")
+  wait(2s)
+  across_the_name = List.filled_by(34, i => color_on_green(tab, -650.0 + 3.0 * F64(i), 478))
+  below_it = List.filled_by(10, i => color_on_green(tab, -650.0 + 9.0 * F64(i), 435))
+  expect across_the_name.count(color => color.g > 200) >= 12
+  expect across_the_name.count(color => color.g < 140) >= 5
+  expect below_it.all(color => color.g < 200)
+}

@@ -46,8 +46,9 @@ table strokes_of(letter: u8) -> Str {
   else => ""
 }
 
-// The words are centered on the origin, and stand on it.
-pub fn lettered(words: Str, height: F64, crayons: [Crayon]) -> Sketch {
+// The words are centered on the origin, and stand on it. `spread` makes each stroke that much
+// wider.
+pub fn lettered(words: Str, height: F64, crayons: [Crayon], spread: F64 = 0.0) -> Sketch {
   require not crayons.is_empty()
 
   grid = height / 6.0
@@ -57,7 +58,7 @@ pub fn lettered(words: Str, height: F64, crayons: [Crayon]) -> Sketch {
     for stroke in strokes_of(letter).words() {
       spots = stroke.bytes.chunks(2)
         .map(pair => (0.85 * grid * (F64(pair[0] - '0') - 2.0), grid * F64(pair[1] - '0')))
-      drawn.line(crayons[i % crayons.size], spots, width: 0.9 + height / 8.0)
+      drawn.line(crayons[i % crayons.size], spots, width: 0.9 + height / 8.0 + spread)
     }
 
     x = 5.1 * grid * (F64(i) - F64(words.size - 1) / 2.0)

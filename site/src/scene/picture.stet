@@ -43,7 +43,6 @@ pub fn Picture.new(canvas: HTMLCanvasElement, pixels: Int, village: Village) -> 
 
 fn backdrop(sheet: Sheet, village: Village) -> Backdrop {
   var ground = land(village.month())
-  ground.add(signs.heading(village))
   if village.month() == :june { ground.add(wedding.furniture()) }
   Backdrop {
     day: village.day,
@@ -100,6 +99,7 @@ fn Picture.paint_night_lights(self, village: Village, dark: F64) {
   }
 
   @paint_if_aloft(village, :moon)
+  @sheet.paint(signs.heading(village, dark).inked(wobble: 1.2))
 }
 
 fn Picture.paint_if_aloft(self, village: Village, who: Who) {

@@ -1,5 +1,5 @@
 // The writing in the picture.
-import ../crayon/curves { ramp }
+import ../crayon/curves { mix, ramp }
 import ../crayon/lettering { lettered }
 import ../crayon/sketch { Sketch }
 import ../rules/bar { Notch }
@@ -7,18 +7,22 @@ import ../rules/contest { Bar }
 import ../village/story { height_in_words }
 import ../village/village { Village }
 
-// The first day has the title in the sky, and the others have their month.
-pub fn heading(village: Village) -> Sketch {
-  if village.day > 0 { return in_the_corner(village.month().title) }
-  var sketch = in_the_corner("The bar")
-  sketch.add(in_the_corner("stays up").moved(44, -46))
+// The first day has the title in the sky, and the others have their month. As `dark` goes from 0 to
+// 1, a white glow spreads around the letters.
+pub fn heading(village: Village, dark: F64) -> Sketch {
+  if village.day > 0 { return in_the_corner(village.month().title, dark) }
+  var sketch = in_the_corner("The bar", dark)
+  sketch.add(in_the_corner("stays up", dark).moved(44, -46))
   sketch
 }
 
-fn in_the_corner(words: Str) -> Sketch {
-  var sketch = lettered(words, 33, [:white]).moved(2, -3)
-  sketch.add(lettered(words, 33, [:red, :purple, :blue, :pine, :orange]))
-  left = sketch.bounds().left
+fn in_the_corner(words: Str, dark: F64) -> Sketch {
+  glow = ramp(dark, 0, 0.4)
+  letters = lettered(words, 33, [:red, :purple, :blue, :pine, :orange])
+  left = letters.bounds().left
+  var sketch =
+    lettered(words, 33, [:white], spread: 15.0 * glow).moved(mix(2, 0, glow), mix(-3, 0, glow))
+  sketch.add(letters)
   sketch.moved(-655.0 - left, 460)
 }
 
