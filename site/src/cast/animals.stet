@@ -23,6 +23,7 @@ fn goose(pose: Pose) -> Sketch {
     sketch.line(:orange, [(3.0 * side, 22), (x, 2), (x + 9.0, 2)], width: 3.6)
   }
 
+  sketch.peg(:foot, 3, 14)
   sketch.blob(:white, [(-31, 46), (-10, 42), (14, 43), (23, 30), (8, 17), (-16, 21)])
   sketch.curve(:slate, [(-16, 35), (-4, 26), (9, 33)], width: 1.8)
   (x, y) = between((17.0 + 2.0 * pose.sway(3), 99), (-13, 60), pose.lean)
@@ -43,6 +44,7 @@ fn legs(pose: Pose, crayon: Crayon, spread: F64, top: F64, width: F64) -> Sketch
     foot = place * spread * (1.0 + 0.7 * pose.lean) + swing
     sketch.limb(crayon, [(place * spread, top), (foot, 6)], width)
     sketch.dot(:black, foot + 1.0, width * 0.6, width * 0.6)
+    if place.abs() == 1.0 { sketch.peg(:foot, foot, 3) }
   }
 
   sketch
@@ -147,5 +149,6 @@ pub fn hare(pose: Pose) -> Sketch {
   sketch.oval(:tan, 22, 54, 17, 13)
   sketch.add(eye(pose).scaled(0.8, 0.8).moved(26, 57))
   sketch.dot(:pink, 38, 53, 3)
+  for x in [-12.0, 20.0] { sketch.peg(:foot, x, 4) }
   sketch.moved(0, 12.0 * (1.0 - pose.lean) * pose.stride.sin().abs())
 }

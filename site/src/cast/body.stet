@@ -88,6 +88,7 @@ fn leg(pose: Pose, outfit: Outfit, side: F64) -> Sketch {
   var sketch = Sketch()
   sketch.limb(outfit.legs, [(hip(pose).0 + 7.0 * side, hip(pose).1), knee, (x, y + 2.0)], 9)
   sketch.oval(:black, x + 5.0, y - 1.0, 11, 4.6)
+  sketch.peg(:foot, x + 4.0, y - 3.0)
   sketch
 }
 

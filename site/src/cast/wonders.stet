@@ -104,6 +104,7 @@ pub fn fir(pose: Pose) -> Sketch {
       [(0, height), (foot + 12.0 * pose.lean, 0.7 * height), (foot, 4), (foot + 9.0, 4)],
       width: 7,
     )
+    sketch.peg(:foot, foot + 3.0, 3)
   }
 
   sketch.add(tree.turned(pose.lean * (if pose.is_steady { 1.45 } else { 1.0 })).moved(0, height))
@@ -117,6 +118,7 @@ pub fn sun(pose: Pose) -> Sketch {
   var sketch = rays(14, 45, 65).turned(0.15 * pose.seconds)
   sketch.oval(:gold, 0, 0, 44, 44)
   sketch.add(face(pose, cheeks: :orange).moved(-3, 3).scaled(1.7, 1.7))
+  for x in [-22.0, 22.0] { sketch.peg(:foot, x, -46) }
   sketch.warped((x, y) => between((x, y + orb_height), bent_back(x, y), pose.lean))
 }
 
@@ -137,6 +139,7 @@ pub fn moon(pose: Pose) -> Sketch {
   sketch.curve(:red, [(-16, -16), (-9, -20), (-2, -17)])
   sketch.shape(:sky, [(-10, 46), (24, 62), (48, 40), (22, 46), (5, 32)])
   sketch.oval(:white, 49, 37, 6, 6)
+  for x in [-14.0, 16.0] { sketch.peg(:foot, x, -44) }
   sketch.turned(1.35 * pose.lean + 0.08 * pose.sway(2)).moved(0, mix(orb_height, 40, pose.lean))
 }
 
@@ -146,6 +149,7 @@ pub fn cyclist(pose: Pose) -> Sketch {
   sketch.add(wheel(13, -pose.stride).moved(-46, 15))
   sketch.curve(:red, [(-46, 15), (-30, 62), (12, 86), (16, 40)], width: 4)
   sketch.line(:red, [(14, 84), (17, 98), (28, 98)], width: 4)
+  for x in [-46.0, 16.0] { sketch.peg(:foot, x, 2) }
 
   var rider = Sketch()
   rider.oval(:teal, 0, 20, 14, 22)

@@ -12,7 +12,12 @@ data Stroke { spots: List<Spot>, width: F64, crayon: Crayon, style: Style }
 
 pub data Bounds { left: F64, right: F64, bottom: F64, top: F64 }
 
-pub type Sketch { strokes: List<Stroke> = [] }
+pub type Part = foot
+
+// Somewhere to fix a prop to. It moves with the drawing, and is never inked.
+pub data Peg { part: Part, spot: Spot }
+
+pub type Sketch { strokes: List<Stroke> = [], all_pegs: List<Peg> = [] }
 
 pub fn Sketch.new() -> Sketch { Sketch {} }
 
@@ -87,12 +92,24 @@ pub fn Sketch.scribble(edit self, crayon: Crayon, x: F64, y: F64, across: F64, u
   @wash(crayon, spots, 3.6)
 }
 
-pub fn Sketch.add(edit self, take other: Sketch) { @strokes.append(take other.strokes) }
+pub fn Sketch.peg(edit self, part: Part, x: F64, y: F64) {
+  @all_pegs.push(Peg { part, spot: (x, y) })
+}
+
+pub fn Sketch.pegs(self, part: Part) -> List<Peg> { @all_pegs.filter(peg => peg.part == part) }
+
+pub fn Sketch.add(edit self, take other: Sketch) {
+  Sketch { strokes, all_pegs } = take other
+  @strokes.append(strokes)
+  @all_pegs.append(all_pegs)
+}
 
 pub fn Sketch.warped(take self, warp: fn(F64, F64) -> Spot) -> Sketch {
   for edit stroke in @strokes {
     for edit spot in stroke.spots { spot = warp(spot.0, spot.1) }
   }
+
+  for edit peg in @all_pegs { peg.spot = warp(peg.spot.0, peg.spot.1) }
 
   self
 }

@@ -3,6 +3,7 @@ import ./bar { Notch, fits_beneath, height, pressed_under, touches, what_fits_do
 import ./cast { Who }
 import ./figure { Figure }
 import ./flatness { Level, is_only_pressed, pressed_below, sky_high, stays_below, top_between_ends }
+import ./scheme { Scheme }
 
 // The way from one side of the bar to the other has this many steps.
 pub const course = 1680
@@ -20,6 +21,7 @@ pub fn Side.opposite(self) -> Side {
 pub table Pace | stride: u8 {
   creeping     | 1
   stately      | 7
+  scheming     | 7
   brisk        | 10
 }
 
@@ -31,6 +33,7 @@ pub data Run {
   // They duck to this many percent of the bar's height.
   aim: u8 = 90,
   is_steady: Bool = true,
+  scheme: Scheme? = none,
 }
 
 pub type Verdict = cleared | went_over | knocked

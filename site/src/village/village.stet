@@ -1,7 +1,6 @@
 // The life of the green, one tick at a time. A seed and the same taps always give the same story.
 import random { Rng }
 import ../cast/couples { Sweetheart, couple_of }
-import ../cast/portraits { portrait }
 import ../cast/pose { Pose }
 import ../crayon/curves { Spot, ramp }
 import ../crayon/sketch { in_cm }
@@ -12,6 +11,7 @@ import ../rules/calendar {
 }
 import ../rules/cast { Who }
 import ../rules/contest { Contest, Ribbon }
+import ./acts { act_of }
 import ./limbo { next_frame }
 import ./line { Line }
 import ./litter { Litter }
@@ -310,17 +310,16 @@ fn Village.advance_attempt(edit self, index: Int) {
     runner.ripeness = max(runner.ripeness, frame.progress)
   }
 
-  pose = frame.pose(@pose_of(runner))
-  sketch = frame.staged(portrait(who, pose, @couple), runner.ripeness)
-  top = sketch.bounds().top
+  act = act_of(frame, @pose_of(runner), @couple)
+  top = act.sketch.bounds().top
   runner.flattest = if @contest.attempts[index].step == 0 { top } else { min(runner.flattest, top) }
-  runner.spot = frame.spot()
+  runner.spot = act.spot
   @residents[at] = runner
-  if pose.lean > 0.9 {
+  if act.is_spilling {
     @litter.shake(who, (runner.spot.0, 0.55 * top), frame.bar_height, @ticks)
   }
 
-  if @contest.advance(index, sketch.inked(version: @version())) is some(ribbon) {
+  if @contest.advance(index, act.sketch.inked(version: @version())) is some(ribbon) {
     @react(ribbon, runner)
   }
 }

@@ -1,0 +1,50 @@
+import ../crayon/curves { distance, ramp }
+import ../rules/attempt { Attempt, Run, Side, Verdict, course }
+import ../rules/bar { Notch }
+import ../rules/cast { Who }
+import ../rules/scheme { Scheme }
+import ./limbo { next_frame }
+import ./places { starting_mark }
+
+const schemers: List<Who> = Who.all.filter(who => who is not :grandmother | :sunflowers | :snowman)
+
+fn scheming(who: Who, scheme: Scheme, aim: u8, from: Side = :left) -> Run {
+  Run { who, from, pace: :scheming, aim, is_steady: aim < 100, scheme }
+}
+
+// Each frame of a go, as it was acted and as it was judged.
+fn rehearse(run: Run, notch: Notch) -> List<(Act, Attempt)> {
+  var attempt = Attempt(run, notch), frames = List<(Act, Attempt)>(), since_knock = 0.0
+  while attempt.step < course {
+    frame = next_frame(attempt, ramp(since_knock, 0, 22))
+    act = act_of(frame, Pose { seconds: F64(frames.size) / 30.0 }, (:ada, :wilf))
+    _ = attempt.advance(act.sketch.inked(version: frames.size / 6 % 3))
+    if attempt.verdict == :knocked { since_knock += 1.0 }
+    frames.push((act, attempt))
+  }
+
+  frames
+}
+
+fn ending(run: Run, notch: Notch) -> Attempt {
+  (rehearse(run, notch).last() else panic("the go had no frames")).1
+}
+
+test "everyone's springs go over with good luck, and crash with bad" {
+  set_time_limit(3m)
+  (who, notch) = (each(schemers), Notch(each(1, 15)))
+  expect ending(scheming(who, :springs, 94), notch).verdict == :went_over
+  expect ending(scheming(who, :springs, 115), notch).verdict == :knocked
+}
+
+test "a scheme goes from one starting mark to the other, without a jump that the judge would miss" {
+  set_time_limit(3m)
+  from = each(Side.all)
+  var spot = starting_mark(from)
+  for (act, _) in rehearse(scheming(:dog, each(Scheme.all), each(85, 124), from: from), 1) {
+    expect distance(spot, act.spot) < 18.0
+    spot = act.spot
+  }
+
+  expect distance(spot, starting_mark(from.opposite())) < 0.01
+}
