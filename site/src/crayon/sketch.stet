@@ -125,15 +125,26 @@ pub fn Sketch.turned(take self, angle: F64) -> Sketch {
 }
 
 pub fn Sketch.scaled(take self, across: F64, up: F64) -> Sketch {
-  thinning = (across * up).abs().sqrt()
-
-  // Thick limbs have to flatten with the body, but fine lines would vanish if they did.
-  for edit stroke in @strokes {
-    stroke.width =
-      max(stroke.width * min(up.abs(), thinning), min(stroke.width, outline) * thinning.sqrt())
-  }
+  for edit stroke in @strokes { stroke.width = thinned(stroke.width, across, up) }
 
   @warped((x, y) => (x * across, y * up))
+}
+
+// Squashes each part toward the ground, by an amount that depends on how far across it is.
+pub fn Sketch.pinched(take self, squash: fn(F64) -> F64) -> Sketch {
+  for edit stroke in @strokes {
+    var least = 1.0
+    for (x, _) in stroke.spots { least = min(least, squash(x)) }
+    stroke.width = thinned(stroke.width, 1, least)
+  }
+
+  @warped((x, y) => (x, y * squash(x)))
+}
+
+// Thick limbs have to flatten with the body, but fine lines would vanish if they did.
+fn thinned(width: F64, across: F64, up: F64) -> F64 {
+  thinning = (across * up).abs().sqrt()
+  max(width * min(up.abs(), thinning), min(width, outline) * thinning.sqrt())
 }
 
 pub fn Sketch.bounds(self) -> Bounds {

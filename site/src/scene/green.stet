@@ -2,6 +2,8 @@
 import ../rules/bar { half_length }
 import ../rules/contest { Contest }
 import ../rules/figure { Figure }
+import ../village/acts { props_of }
+import ../village/limbo { next_frame }
 import ../village/village { Village }
 import ./crowd { far_side, near_side, standing }
 import ./posts
@@ -21,6 +23,7 @@ pub fn figures_on_the_green(village: Village) -> List<Figure> {
 
   var figures = behind_the_path(village)
   figures.append(village.contest.attempts.map(attempt => attempt.figure))
+  figures.append(props(village))
   figures.push(village.litter.sketch(village.ticks).inked())
   figures.push(posts.near_post(village.contest).inked(version: village.version()))
   figures.push(painted_bar(village.contest))
@@ -35,6 +38,12 @@ fn behind_the_path(village: Village) -> List<Figure> {
   figures.append(far_side(village).map(it => standing(village, it)))
   figures.push(posts.far_post(village.contest).inked(version: village.version()))
   figures
+}
+
+fn props(village: Village) -> List<Figure> {
+  village.contest.attempts.map(
+    it => props_of(next_frame(it, 0.0)).inked(version: village.version())
+  )
 }
 
 fn in_front_of_the_bar(village: Village) -> List<Figure> {

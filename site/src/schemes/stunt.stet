@@ -1,4 +1,5 @@
 // What every scheme is told about one moment of a go. Each is drawn going from left to right.
+import math { pi }
 import ../cast/couples { Sweetheart }
 import ../cast/portraits { portrait }
 import ../cast/pose { Mood, Pose }
@@ -29,6 +30,18 @@ pub fn Stunt.mishap(self) -> F64 { max(F64(@run.aim) - 94.0, 0.0) / 30.0 }
 pub fn Stunt.schemer(self, mood: Mood, lean: F64 = 0.0, stride: F64 = 0.0) -> Sketch {
   pose = Pose { ..@at_rest, stride, lean, mood: if @shock > 0.0 { :startled } else { mood } }
   portrait(@run.who, pose, @couple)
+}
+
+// The tall ones tip forward onto their fronts, and the others get as low as they're built to.
+pub fn Stunt.lying(self, mood: Mood, amount: F64) -> Sketch {
+  if @run.who is :geese | :dog | :cow | :hedgehog | :sheep | :hare | :cyclist | :moon {
+    return @schemer(mood, lean: amount)
+  }
+
+  if @run.who == :sun { return @schemer(mood) }
+  sketch = @schemer(mood).turned(-amount * pi / 2.0)
+  bounds = sketch.bounds()
+  sketch.moved(-amount * (bounds.left + bounds.right) / 2.0, -bounds.bottom)
 }
 
 // A contraption appears as a go begins, and is gone as it ends. This is its size, from 0 to 1.

@@ -2,6 +2,8 @@
 import ../cast/couples { Sweetheart }
 import ../cast/portraits { portrait }
 import ../cast/pose { Pose }
+import ../crayon/sketch { Sketch }
+import ../schemes/mangle
 import ../schemes/springs
 import ../schemes/stunt { Act, Stunt }
 import ./limbo { Frame }
@@ -16,9 +18,20 @@ pub fn act_of(frame: Frame, at_rest: Pose, couple: (Sweetheart, Sweetheart)) -> 
 
   stunt = Stunt { run, progress, bar_height, shock, at_rest, couple }
   Act { sketch, spot, is_spilling } = match scheme {
+    :mangle => mangle.act(stunt)
     :springs => springs.act(stunt)
   }
 
   facing = -run.from.sign
   Act { sketch: sketch.scaled(facing, 1), spot: (facing * spot.0, spot.1), is_spilling }
+}
+
+// What a scheme leaves behind. It isn't judged, so it has to keep clear of the bar.
+pub fn props_of(frame: Frame) -> Sketch {
+  props = match frame.run.scheme {
+    some(:mangle) => mangle.machine(frame.progress, frame.bar_height)
+    else => Sketch()
+  }
+
+  props.scaled(-frame.run.from.sign, 1)
 }

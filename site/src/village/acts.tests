@@ -48,3 +48,33 @@ test "a scheme goes from one starting mark to the other, without a jump that the
 
   expect distance(spot, starting_mark(from.opposite())) < 0.01
 }
+
+test "every other scheme gets everyone under with good luck, and knocks with bad" {
+  set_time_limit(5m)
+  scheme = each(Scheme.all.filter(it => it != :springs))
+  for who in schemers {
+    for notch in [1, 15] {
+      expect (who, ending(scheming(who, scheme, 94), notch).verdict) == (who, :cleared)
+      expect (who, ending(scheming(who, scheme, 115), notch).verdict) == (who, :knocked)
+    }
+  }
+}
+
+test "the mangle leaves everyone nearly flat, and they're back in shape by the end" {
+  set_time_limit(3m)
+  who = each(schemers)
+  frames = rehearse(scheming(who, :mangle, 90), 1)
+  (act, attempt) = frames[frames.size - 1]
+  usual = portrait(who, Pose { mood: :glad }, (:ada, :wilf)).bounds().top
+  expect 10_000 < attempt.top < 30_000 and act.sketch.bounds().top.is_near(usual, 5)
+}
+
+test "whatever stays behind is on the side that they came from, and well short of the bar" {
+  (scheme, from) = (each(Scheme.all), each(Side.all))
+  for step in 0..=100 {
+    run = scheming(:cow, scheme, 90, from: from)
+    marks = props_of(Frame { run, progress: F64(step) / 100.0, bar_height: 96 }).inked().marks
+    expect marks.is_empty() == (scheme is not :mangle)
+    expect marks.all(mark => mark.points.all(point => from.sign * F64(point.x) > 150_000.0))
+  }
+}
