@@ -24,6 +24,7 @@ fn goose(pose: Pose) -> Sketch {
   }
 
   sketch.peg(:foot, 3, 14)
+  sketch.peg(:waist, -3, 29, size: 13)
   sketch.blob(:white, [(-31, 46), (-10, 42), (14, 43), (23, 30), (8, 17), (-16, 21)])
   sketch.curve(:slate, [(-16, 35), (-4, 26), (9, 33)], width: 1.8)
   (x, y) = between((17.0 + 2.0 * pose.sway(3), 99), (-13, 60), pose.lean)
@@ -32,6 +33,8 @@ fn goose(pose: Pose) -> Sketch {
   head.shape(:orange, [(6, 4), (23, -1), (6, -5)])
   head.oval(:white, 0, 0, 10, 8)
   head.add(eye(pose).scaled(0.8, 0.8).moved(2, 1))
+  head.peg(:head, 0, -1, size: 14)
+  sketch.peg(:hand, 30, 44)
   sketch.add(head.turned(0.9 * pose.lean).moved(x, y))
   sketch
 }
@@ -66,6 +69,9 @@ pub fn dog(pose: Pose) -> Sketch {
   sketch.line(:pink, [(55, 36), (54, 30)], width: 5)
   sketch.dot(:black, 68, 44, 3.6)
   sketch.add(eye(pose).scaled(0.8, 0.8).moved(47, 47))
+  sketch.peg(:head, 44, 45, size: 16)
+  sketch.peg(:hand, 62, 36)
+  sketch.peg(:waist, -16, 38, size: 18)
   sketch
 }
 
@@ -77,6 +83,8 @@ pub fn cow(pose: Pose) -> Sketch {
   body.blob(:black, [(-40, 28), (-12, 30), (-16, 8), (-36, 4)])
   body.blob(:black, [(4, -4), (20, 9), (32, -8), (16, -20)])
   body.oval(:gold, 52, -14, 6, 7)
+  body.peg(:hand, 66, -8)
+  body.peg(:waist, -28, 12, size: 28)
   body.add(cows_head(pose).moved(58.0 + 8.0 * pose.lean, mix(26, 6, pose.lean) + pose.sway(2)))
   height = mix(68, if pose.is_steady { 40 } else { 66 }, pose.lean)
   var sketch = legs(pose, :white, 42, height - 15.0, 9)
@@ -90,6 +98,7 @@ fn cows_head(pose: Pose) -> Sketch {
   sketch.line(:black, [(-26, 10), (0, 14), (27, 10)], width: 8)
   sketch.oval(:white, 0, 2, 18, 20)
   sketch.oval(:pink, 4, -13, 18, 11)
+  sketch.peg(:head, -2, 4)
   for x in [-5.0, 9.0] {
     sketch.add(eye(pose).moved(x, 7))
     sketch.dot(:brown, x + 2.0, -12, 2)
@@ -109,6 +118,9 @@ pub fn sheep(pose: Pose) -> Sketch {
   sketch.puff(:white, 41, height + 22.0, 11, 7)
   sketch.add(eye(pose).scaled(0.8, 0.8).moved(48, height + 10.0))
   sketch.dot(:pink, 59, height + 5.0, 3)
+  sketch.peg(:head, 45, height + 8.0, size: 18)
+  sketch.peg(:hand, 58, height)
+  sketch.peg(:waist, -14, height + 8.0)
   sketch
 }
 
@@ -122,6 +134,9 @@ pub fn hedgehog(pose: Pose) -> Sketch {
 
   sketch.dot(:black, 44, 14, 3)
   sketch.add(eye(pose).scaled(0.7, 0.7).moved(29, 19))
+  sketch.peg(:head, 27, 18, size: 14)
+  sketch.peg(:hand, 58, 14)
+  sketch.peg(:waist, -22, 26, size: 13)
 
   // He'd have room to spare, if he didn't insist on bringing the apples.
   for i in 0..3 {
@@ -149,6 +164,9 @@ pub fn hare(pose: Pose) -> Sketch {
   sketch.oval(:tan, 22, 54, 17, 13)
   sketch.add(eye(pose).scaled(0.8, 0.8).moved(26, 57))
   sketch.dot(:pink, 38, 53, 3)
+  sketch.peg(:head, 23, 55, size: 17)
+  sketch.peg(:hand, 36, 36)
+  sketch.peg(:waist, -5, 34, size: 17)
   for x in [-12.0, 20.0] { sketch.peg(:foot, x, 4) }
   sketch.moved(0, 12.0 * (1.0 - pose.lean) * pose.stride.sin().abs())
 }

@@ -14,6 +14,8 @@ pub fn person(pose: Pose, outfit: Outfit, take trim: Sketch, take hair: Sketch) 
   upper.add(trim)
   upper.add(head(pose, outfit.skin, hair).turned(-0.3 * pose.lean).moved(2, 72))
   upper.add(arm(outfit, (-11, 43), near_hand(pose)))
+  upper.peg(:hand, near_hand(pose).0, near_hand(pose).1)
+  upper.peg(:waist, 0, -4)
 
   var sketch = leg(pose, outfit, 1)
   sketch.add(leg(pose, outfit, -1))
@@ -75,6 +77,7 @@ fn head(pose: Pose, skin: Crayon, take hair: Sketch) -> Sketch {
   sketch.oval(skin, 0, 0, 22, 22)
   sketch.add(face(pose))
   sketch.add(hair)
+  sketch.peg(:head, 0, 0)
   sketch
 }
 
@@ -93,12 +96,17 @@ fn leg(pose: Pose, outfit: Outfit, side: F64) -> Sketch {
 }
 
 fn skirt(pose: Pose, crayon: Crayon) -> Sketch {
-  flare = mix(33, 22, pose.lean)
+  spotted_skirt(crayon, mix(33, 22, pose.lean))
+    .turned(1.5 * pose.lean)
+    .moved(hip(pose).0, hip(pose).1)
+}
+
+pub fn spotted_skirt(crayon: Crayon, flare: F64) -> Sketch {
   var sketch = Sketch()
   sketch.shape(crayon, [(-18, 6), (-flare, -35), (0, -39), (flare, -35), (18, 6)])
   for i in 0..5 {
     sketch.dot(:white, flare * 0.36 * F64(i - 2), -28.0 + 11.0 * F64(i % 2), 2.6)
   }
 
-  sketch.turned(1.5 * pose.lean).moved(hip(pose).0, hip(pose).1)
+  sketch
 }

@@ -26,10 +26,7 @@ fn grandmothers_hair(pose: Pose) -> Sketch {
   var sketch = Sketch()
   sketch.oval(:white, -17, 24, 11, 10)
   sketch.add(fringe(:white))
-  for x in [-3.0, 12.0] {
-    sketch.curve(:slate, [(x - 7.0, 3), (x, 10), (x + 7.0, 3), (x, -4), (x - 7.0, 3)], width: 1.6)
-  }
-
+  sketch.add(spectacles())
   if pose.is_dressed_up {
     sketch.blob(:pink, [(-12, 20), (-8, 33), (13, 33), (18, 19)])
     sketch.line(:purple, [(-22, 19), (29, 19)], width: 5)
@@ -39,7 +36,16 @@ fn grandmothers_hair(pose: Pose) -> Sketch {
   sketch
 }
 
-fn handbag() -> Sketch {
+pub fn spectacles() -> Sketch {
+  var sketch = Sketch()
+  for x in [-3.0, 12.0] {
+    sketch.curve(:slate, [(x - 7.0, 3), (x, 10), (x + 7.0, 3), (x, -4), (x - 7.0, 3)], width: 1.6)
+  }
+
+  sketch
+}
+
+pub fn handbag() -> Sketch {
   var sketch = Sketch()
   sketch.curve(:black, [(-9, -12), (0, 1), (9, -12)])
   sketch.shape(:red, [(-12, -10), (12, -10), (16, -29), (-16, -29)])

@@ -95,6 +95,9 @@ pub fn fir(pose: Pose) -> Sketch {
 
   tree.add(face(pose).scaled(0.85, 0.85).moved(-2, 56))
   tree.add(star().moved(0, 138))
+  tree.peg(:head, -2, 56)
+  tree.peg(:hand, -36, 38)
+  tree.peg(:waist, 0, 22, size: 18)
   height = mix(28, 44, pose.lean)
   var sketch = Sketch()
   for side in [-1.0, 1.0] {
@@ -118,6 +121,8 @@ pub fn sun(pose: Pose) -> Sketch {
   var sketch = rays(14, 45, 65).turned(0.15 * pose.seconds)
   sketch.oval(:gold, 0, 0, 44, 44)
   sketch.add(face(pose, cheeks: :orange).moved(-3, 3).scaled(1.7, 1.7))
+  sketch.peg(:head, -5, 5, size: 38)
+  sketch.peg(:hand, 56, -16)
   for x in [-22.0, 22.0] { sketch.peg(:foot, x, -46) }
   sketch.warped((x, y) => between((x, y + orb_height), bent_back(x, y), pose.lean))
 }
@@ -139,6 +144,8 @@ pub fn moon(pose: Pose) -> Sketch {
   sketch.curve(:red, [(-16, -16), (-9, -20), (-2, -17)])
   sketch.shape(:sky, [(-10, 46), (24, 62), (48, 40), (22, 46), (5, 32)])
   sketch.oval(:white, 49, 37, 6, 6)
+  sketch.peg(:head, -15, 9)
+  sketch.peg(:hand, 28, -44)
   for x in [-14.0, 16.0] { sketch.peg(:foot, x, -44) }
   sketch.turned(1.35 * pose.lean + 0.08 * pose.sway(2)).moved(0, mix(orb_height, 40, pose.lean))
 }
@@ -159,6 +166,9 @@ pub fn cyclist(pose: Pose) -> Sketch {
   rider.curve(:brown, [(-8, 55), (-2, 51), (5, 53), (13, 51), (21, 56)], width: 3.6)
   rider.shape(:yellow, [(-19, 68), (-10, 70), (-10, 80), (13, 80), (13, 70), (23, 68)])
   rider.limb(:teal, [(2, 33), (24, 14)], 6)
+  rider.peg(:head, 2, 57, size: 17)
+  rider.peg(:waist, 2, 8, size: 17)
+  sketch.peg(:hand, 36, 96)
   sketch.add(rider.turned(1.75 * pose.lean).moved(-4, 85))
   (x, y) = turn((11, 0), -pose.stride / 2.0)
   sketch.limb(:brown, [(-3, 86), (22.0 + 0.5 * x, 72), (16.0 + x, 42.0 + y)], 7)

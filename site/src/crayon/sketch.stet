@@ -4,7 +4,7 @@ import ../rules/crayons { Crayon }
 import ../rules/figure {
   Coordinate, Figure, Mark, Point, Style, farthest, units_per_cm, widest_radius,
 }
-import ./curves { Spot, jitter, rounded, subdivided, turn }
+import ./curves { Spot, distance, jitter, rounded, subdivided, turn }
 
 const outline = 2.4
 
@@ -12,10 +12,21 @@ data Stroke { spots: List<Spot>, width: F64, crayon: Crayon, style: Style }
 
 pub data Bounds { left: F64, right: F64, bottom: F64, top: F64 }
 
-pub type Part = foot
+pub type Part = head | hand | waist | foot
 
-// Somewhere to fix a prop to. It moves with the drawing, and is never inked.
-pub data Peg { part: Part, spot: Spot }
+// Props are drawn to suit a peg of this size, which is a person's.
+const usual_peg = 22.0
+
+// Somewhere to fix a prop to. It moves, turns and grows with the drawing, and is never inked.
+pub data Peg { part: Part, spot: Spot, tip: Spot }
+
+pub fn Peg.size(self) -> F64 { distance(@spot, @tip) }
+
+pub fn Peg.hang(self, take prop: Sketch) -> Sketch {
+  scale = @size() / usual_peg
+  angle = (@spot.0 - @tip.0).atan2(@tip.1 - @spot.1)
+  prop.scaled(scale, scale).turned(angle).moved(@spot.0, @spot.1)
+}
 
 pub type Sketch { strokes: List<Stroke> = [], all_pegs: List<Peg> = [] }
 
@@ -92,8 +103,8 @@ pub fn Sketch.scribble(edit self, crayon: Crayon, x: F64, y: F64, across: F64, u
   @wash(crayon, spots, 3.6)
 }
 
-pub fn Sketch.peg(edit self, part: Part, x: F64, y: F64) {
-  @all_pegs.push(Peg { part, spot: (x, y) })
+pub fn Sketch.peg(edit self, part: Part, x: F64, y: F64, size: F64 = usual_peg) {
+  @all_pegs.push(Peg { part, spot: (x, y), tip: (x, y + size) })
 }
 
 pub fn Sketch.pegs(self, part: Part) -> List<Peg> { @all_pegs.filter(peg => peg.part == part) }
@@ -109,7 +120,10 @@ pub fn Sketch.warped(take self, warp: fn(F64, F64) -> Spot) -> Sketch {
     for edit spot in stroke.spots { spot = warp(spot.0, spot.1) }
   }
 
-  for edit peg in @all_pegs { peg.spot = warp(peg.spot.0, peg.spot.1) }
+  for edit peg in @all_pegs {
+    peg.spot = warp(peg.spot.0, peg.spot.1)
+    peg.tip = warp(peg.tip.0, peg.tip.1)
+  }
 
   self
 }

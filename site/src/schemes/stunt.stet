@@ -3,9 +3,10 @@ import math { pi }
 import ../cast/couples { Sweetheart }
 import ../cast/portraits { portrait }
 import ../cast/pose { Mood, Pose }
-import ../crayon/curves { Spot, ramp }
+import ../crayon/curves { Spot, mix, ramp }
 import ../crayon/sketch { Sketch }
 import ../rules/attempt { Run }
+import ../village/limbo { ceiling }
 
 // `progress` goes from 0 to 1, and so does `shock` once they've hit the bar.
 pub data Stunt {
@@ -23,25 +24,36 @@ pub data Act { sketch: Sketch, spot: Spot, is_spilling: Bool = false }
 // Eases from 0 to 1 over this part of the go.
 pub fn Stunt.during(self, from: F64, to: F64) -> F64 { ramp(@progress, from, to) }
 
+// Everyone sets out low enough, and any aim beyond that goes into a mishap along the way.
+pub fn Stunt.aim(self) -> u8 { min(@run.aim, 94) }
+
 // This is 0 when luck is with them, and rises to 1 when the scheme goes as wrong as it can.
-pub fn Stunt.mishap(self) -> F64 { max(F64(@run.aim) - 94.0, 0.0) / 30.0 }
+pub fn Stunt.mishap(self) -> F64 { F64(@run.aim - @aim()) / 30.0 }
 
 // They keep their own nerve, since it's the scheme that goes wrong.
 pub fn Stunt.schemer(self, mood: Mood, lean: F64 = 0.0, stride: F64 = 0.0) -> Sketch {
-  pose = Pose { ..@at_rest, stride, lean, mood: if @shock > 0.0 { :startled } else { mood } }
+  var pose = Pose { ..@at_rest, stride, lean, mood: if @shock > 0.0 { :startled } else { mood } }
+
+  // The sun's own bend would twist whatever is fixed to it.
+  if @run.who == :sun { pose.lean = 0.0 }
   portrait(@run.who, pose, @couple)
 }
 
 // The tall ones tip forward onto their fronts, and the others get as low as they're built to.
 pub fn Stunt.lying(self, mood: Mood, amount: F64) -> Sketch {
-  if @run.who is :geese | :dog | :cow | :hedgehog | :sheep | :hare | :cyclist | :moon {
+  if @run.who is :geese | :dog | :cow | :hedgehog | :sheep | :hare | :cyclist | :sun | :moon {
     return @schemer(mood, lean: amount)
   }
 
-  if @run.who == :sun { return @schemer(mood) }
   sketch = @schemer(mood).turned(-amount * pi / 2.0)
   bounds = sketch.bounds()
   sketch.moved(-amount * (bounds.left + bounds.right) / 2.0, -bounds.bottom)
+}
+
+// Squashes a sketch toward the height that they're aiming for.
+pub fn Stunt.ducked(self, take sketch: Sketch, amount: F64) -> Sketch {
+  squash = mix(1, min(ceiling(@aim(), @bar_height) / sketch.bounds().top, 1.0), amount)
+  sketch.scaled(1, squash)
 }
 
 // A contraption appears as a go begins, and is gone as it ends. This is its size, from 0 to 1.

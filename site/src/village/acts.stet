@@ -3,6 +3,7 @@ import ../cast/couples { Sweetheart }
 import ../cast/portraits { portrait }
 import ../cast/pose { Pose }
 import ../crayon/sketch { Sketch }
+import ../schemes/disguise
 import ../schemes/mangle
 import ../schemes/springs
 import ../schemes/stunt { Act, Stunt }
@@ -19,6 +20,7 @@ pub fn act_of(frame: Frame, at_rest: Pose, couple: (Sweetheart, Sweetheart)) -> 
   stunt = Stunt { run, progress, bar_height, shock, at_rest, couple }
   Act { sketch, spot, is_spilling } = match scheme {
     :mangle => mangle.act(stunt)
+    :disguise => disguise.act(stunt)
     :springs => springs.act(stunt)
   }
 

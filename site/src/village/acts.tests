@@ -1,7 +1,8 @@
 import ../crayon/curves { distance, ramp }
 import ../rules/attempt { Attempt, Run, Side, Verdict, course }
-import ../rules/bar { Notch }
+import ../rules/bar { Notch, fits_beneath, touches }
 import ../rules/cast { Who }
+import ../rules/figure { Figure }
 import ../rules/scheme { Scheme }
 import ./limbo { next_frame }
 import ./places { starting_mark }
@@ -76,5 +77,23 @@ test "whatever stays behind is on the side that they came from, and well short o
     marks = props_of(Frame { run, progress: F64(step) / 100.0, bar_height: 96 }).inked().marks
     expect marks.is_empty() == (scheme is not :mangle)
     expect marks.all(mark => mark.points.all(point => from.sign * F64(point.x) > 150_000.0))
+  }
+}
+
+test "everyone has somewhere to put a wig, a handbag and springs" {
+  sketch = portrait(each(schemers), Pose {}, (:ada, :wilf))
+  expect not sketch.pegs(each(:head, :hand, :foot)).is_empty()
+}
+
+test "a wig alone knocks the bar off, on the tick that it touches" {
+  frames = rehearse(scheming(:geese, :disguise, each(115, 124)), each(1, 5, 15))
+  at = frames.find_where(((_, it)) => touches(it.figure, it.notch)) else panic("nothing touched")
+  attempt = frames[at].1
+  expect frames[at - 1].1.verdict == :cleared and attempt.verdict == :knocked
+
+  // A puff has 54 points, and a goose has none of its own.
+  for mark in attempt.figure.marks {
+    is_wig = mark.crayon == :white and mark.points.size == 54
+    expect is_wig or fits_beneath(Figure { marks: [mark] }, attempt.notch)
   }
 }

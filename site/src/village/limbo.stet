@@ -65,14 +65,19 @@ pub fn Frame.pose(self, at_rest: Pose) -> Pose {
   }
 }
 
+// How tall they mean to be as they go under.
+pub fn ceiling(aim: u8, bar_height: F64, floor: F64 = 0.0) -> F64 {
+  max(bar_height * F64(aim) / 100.0 - allowance - floor, 0.5)
+}
+
 // Puts a portrait in its place, squashed by whatever leaning back has left to do.
 pub fn Frame.staged(self, take portrait: Sketch, ripeness: F64) -> Sketch {
   (x, y) = @spot()
   facing = -@run.from.sign
   if @is_a_leap() { return portrait.scaled(facing, 1).moved(x, y) }
 
-  ceiling = max(@bar_height * F64(@run.aim) / 100.0 - allowance - y, 0.5)
+  room = ceiling(@run.aim, @bar_height, floor: y)
   softness = if @run.who == :snowman { ramp(ripeness, 0.1, 0.34) } else { 1.0 }
-  squash = mix(1, min(ceiling / portrait.bounds().top, 1.0), @duck() * softness)
+  squash = mix(1, min(room / portrait.bounds().top, 1.0), @duck() * softness)
   portrait.scaled(facing, squash).moved(x, y)
 }
