@@ -4,7 +4,7 @@ import ../cast/couples { Sweetheart }
 import ../cast/portraits { portrait }
 import ../cast/pose { Mood, Pose }
 import ../crayon/curves { Spot, mix, ramp }
-import ../crayon/sketch { Sketch }
+import ../crayon/sketch { Peg, Sketch }
 import ../rules/attempt { Run }
 import ../village/limbo { ceiling }
 
@@ -54,6 +54,11 @@ pub fn Stunt.lying(self, mood: Mood, amount: F64) -> Sketch {
 pub fn Stunt.ducked(self, take sketch: Sketch, amount: F64) -> Sketch {
   squash = mix(1, min(ceiling(@aim(), @bar_height) / sketch.bounds().top, 1.0), amount)
   sketch.scaled(1, squash)
+}
+
+// Of the geese, this is the leader's.
+pub fn head_of(schemer: Sketch) -> Peg {
+  schemer.pegs(:head).last() else panic("a schemer has no head")
 }
 
 // A contraption appears as a go begins, and is gone as it ends. This is its size, from 0 to 1.

@@ -7,6 +7,7 @@ import ../schemes/disguise
 import ../schemes/mangle
 import ../schemes/springs
 import ../schemes/stunt { Act, Stunt }
+import ../schemes/tea_tray
 import ./limbo { Frame }
 
 pub fn act_of(frame: Frame, at_rest: Pose, couple: (Sweetheart, Sweetheart)) -> Act {
@@ -22,6 +23,7 @@ pub fn act_of(frame: Frame, at_rest: Pose, couple: (Sweetheart, Sweetheart)) -> 
     :mangle => mangle.act(stunt)
     :disguise => disguise.act(stunt)
     :springs => springs.act(stunt)
+    :tea_tray => tea_tray.act(stunt)
   }
 
   facing = -run.from.sign
