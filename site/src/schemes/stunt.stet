@@ -41,13 +41,16 @@ pub fn Stunt.schemer(self, mood: Mood, lean: F64 = 0.0, stride: F64 = 0.0) -> Sk
 
 // The tall ones tip forward onto their fronts, and the others get as low as they're built to.
 pub fn Stunt.lying(self, mood: Mood, amount: F64) -> Sketch {
-  if @run.who is :geese | :dog | :cow | :hedgehog | :sheep | :hare | :cyclist | :sun | :moon {
+  if @run.who is :geese | :dog | :cow | :hedgehog | :sheep | :hare | :sun {
     return @schemer(mood, lean: amount)
   }
 
   sketch = @schemer(mood).turned(-amount * pi / 2.0)
   bounds = sketch.bounds()
-  sketch.moved(-amount * (bounds.left + bounds.right) / 2.0, -bounds.bottom)
+  sketch.moved(
+    -amount * (bounds.left + bounds.right) / 2.0,
+    -min(bounds.bottom, amount * bounds.bottom),
+  )
 }
 
 // Squashes a sketch toward the height that they're aiming for.

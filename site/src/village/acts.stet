@@ -3,6 +3,7 @@ import ../cast/couples { Sweetheart }
 import ../cast/portraits { portrait }
 import ../cast/pose { Pose }
 import ../crayon/sketch { Sketch }
+import ../schemes/carpet
 import ../schemes/disguise
 import ../schemes/mangle
 import ../schemes/springs
@@ -24,6 +25,7 @@ pub fn act_of(frame: Frame, at_rest: Pose, couple: (Sweetheart, Sweetheart)) -> 
     :disguise => disguise.act(stunt)
     :springs => springs.act(stunt)
     :tea_tray => tea_tray.act(stunt)
+    :carpet => carpet.act(stunt)
   }
 
   facing = -run.from.sign
