@@ -9,6 +9,7 @@ import ../schemes/mangle
 import ../schemes/springs
 import ../schemes/stunt { Act, Stunt }
 import ../schemes/tea_tray
+import ../schemes/tonic
 import ./limbo { Frame }
 
 pub fn act_of(frame: Frame, at_rest: Pose, couple: (Sweetheart, Sweetheart)) -> Act {
@@ -26,6 +27,7 @@ pub fn act_of(frame: Frame, at_rest: Pose, couple: (Sweetheart, Sweetheart)) -> 
     :springs => springs.act(stunt)
     :tea_tray => tea_tray.act(stunt)
     :carpet => carpet.act(stunt)
+    :tonic => tonic.act(stunt)
   }
 
   facing = -run.from.sign
@@ -34,10 +36,12 @@ pub fn act_of(frame: Frame, at_rest: Pose, couple: (Sweetheart, Sweetheart)) -> 
 
 // What a scheme leaves behind. It isn't judged, so it has to keep clear of the bar.
 pub fn props_of(frame: Frame) -> Sketch {
+  facing = -frame.run.from.sign
   props = match frame.run.scheme {
     some(:mangle) => mangle.machine(frame.progress, frame.bar_height)
+    some(:tonic) => tonic.bottle(frame.progress, facing)
     else => Sketch()
   }
 
-  props.scaled(-frame.run.from.sign, 1)
+  props.scaled(facing, 1)
 }

@@ -75,7 +75,7 @@ test "whatever stays behind is on the side that they came from, and well short o
   for step in 0..=100 {
     run = scheming(:cow, scheme, 90, from: from)
     marks = props_of(Frame { run, progress: F64(step) / 100.0, bar_height: 96 }).inked().marks
-    expect marks.is_empty() == (scheme is not :mangle)
+    expect marks.is_empty() == (scheme is not :mangle | :tonic)
     expect marks.all(mark => mark.points.all(point => from.sign * F64(point.x) > 150_000.0))
   }
 }
@@ -96,4 +96,13 @@ test "a wig alone knocks the bar off, on the tick that it touches" {
     is_wig = mark.crayon == :white and mark.points.size == 54
     expect is_wig or fits_beneath(Figure { marks: [mark] }, attempt.notch)
   }
+}
+
+test "the bottle's label reads from left to right, whichever side they come from" {
+  run = scheming(:dog, :tonic, 90, from: each(Side.all))
+  bottle = props_of(Frame { run, progress: 0.5, bar_height: 96 }).inked()
+  strokes = bottle.marks.filter(mark => mark.crayon == :red)
+
+  // These are the uprights of its D and its R.
+  expect strokes[0].points[0].x < strokes[2].points[0].x
 }
