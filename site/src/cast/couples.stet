@@ -1,27 +1,11 @@
 // Who marries whom, and what they wear.
 import random
 import ../crayon/sketch { Sketch }
-import ../rules/crayons { Crayon }
+import ../rules/cast { Sweetheart }
 import ../scenery/land { flower }
 import ./body { Outfit, far_grip, person }
 import ./people { fringe }
 import ./pose { Pose }
-
-// Whoever has no suit wears a gown.
-pub table Sweetheart | title: Str | skin: Crayon | hair: Crayon | suit: Crayon? {
-  mabel              | "Mabel"    | :peach       | :orange      | none
-  arthur             | "Arthur"   | :peach       | :brown       | :slate
-  priya              | "Priya"    | :tan         | :black       | none
-  kofi               | "Kofi"     | :cocoa       | :black       | :teal
-  nell               | "Nell"     | :peach       | :gold        | none
-  dev                | "Dev"      | :tan         | :black       | :navy
-  ada                | "Ada"      | :cocoa       | :black       | none
-  wilf               | "Wilf"     | :peach       | :gray        | :pine
-  mei                | "Mei"      | :cream       | :black       | none
-  tomas              | "Tomas"    | :tan         | :brown       | :purple
-  hattie             | "Hattie"   | :peach       | :gray        | none
-  fergus             | "Fergus"   | :peach       | :red         | :blue
-}
 
 // Nobody is married to two people. Once all six couples are wed, they start renewing their vows.
 pub const couple_count = 6

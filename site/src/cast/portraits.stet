@@ -1,8 +1,8 @@
 // Finds the drawing for each of the cast.
 import ../crayon/sketch { Sketch }
-import ../rules/cast { Who }
+import ../rules/cast { Sweetheart, Who }
 import ./animals
-import ./couples { Sweetheart, newlywed }
+import ./couples { newlywed }
 import ./people
 import ./pose { Pose }
 import ./wonders

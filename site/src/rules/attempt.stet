@@ -1,6 +1,6 @@
 // One go at the bar. It's judged by nothing but its drawing, one frame at a time.
 import ./bar { Notch, fits_beneath, height, pressed_under, touches, what_fits_does_not_touch }
-import ./cast { Who }
+import ./cast { Entrant, Sweetheart, Who }
 import ./figure { Figure }
 import ./flatness { Level, is_only_pressed, pressed_below, sky_high, stays_below, top_between_ends }
 import ./scheme { Scheme }
@@ -28,6 +28,7 @@ pub table Pace | stride: u8 {
 // How someone means to go about it. None of this decides how it ends.
 pub data Run {
   who: Who,
+  sweetheart: Sweetheart? = none,
   from: Side = :left,
   pace: Pace = :brisk,
   // They duck to this many percent of the bar's height.
@@ -35,6 +36,8 @@ pub data Run {
   is_steady: Bool = true,
   scheme: Scheme? = none,
 }
+
+pub fn Run.entrant(self) -> Entrant { Entrant { who: @who, sweetheart: @sweetheart } }
 
 pub type Verdict = cleared | went_over | knocked
 

@@ -25,11 +25,34 @@ pub table Who | title: Str     | ribbon: Crayon | arrives: Month | leaves: Month
   moon        | "Moon"         | :cream         | :june          | :may
 }
 
+// Whoever has no suit wears a gown.
+pub table Sweetheart | title: Str | skin: Crayon | hair: Crayon | suit: Crayon? {
+  mabel              | "Mabel"    | :peach       | :orange      | none
+  arthur             | "Arthur"   | :peach       | :brown       | :slate
+  priya              | "Priya"    | :tan         | :black       | none
+  kofi               | "Kofi"     | :cocoa       | :black       | :teal
+  nell               | "Nell"     | :peach       | :gold        | none
+  dev                | "Dev"      | :tan         | :black       | :navy
+  ada                | "Ada"      | :cocoa       | :black       | none
+  wilf               | "Wilf"     | :peach       | :gray        | :pine
+  mei                | "Mei"      | :cream       | :black       | none
+  tomas              | "Tomas"    | :tan         | :brown       | :purple
+  hattie             | "Hattie"   | :peach       | :gray        | none
+  fergus             | "Fergus"   | :peach       | :red         | :blue
+}
+
+// Whose go it is. The newlyweds are different people each year, so they have a sweetheart too.
+pub data Entrant { who: Who, sweetheart: Sweetheart? = none }
+
+pub fn Entrant.title(self) -> Text { @sweetheart?.title else @who.title }
+
 pub fn Who.is_here_in(self, month: Month) -> Bool {
   (Int(month) - Int(@arrives)).floor_mod(12) <= (Int(@leaves) - Int(@arrives)).floor_mod(12)
 }
 
 pub fn Who.lives_in_the_sky(self) -> Bool { self is :sun | :moon }
+
+pub fn Who.can_scheme(self) -> Bool { self is not :grandmother | :sunflowers | :snowman }
 
 test "a stay can run over into the next year" {
   expect Month.all.filter(month => Who.vicar.is_here_in(month)) == [Month.june, :april, :may]

@@ -1,9 +1,11 @@
-// The bar, whoever is going under it, the record and the ribbons. Nothing else can change them.
+// The bar, whoever is going under it, the record, the ribbons and who has a scheme coming. Nothing
+// else can change them.
 import ./attempt { Attempt, Run, Side, Verdict, course }
 import ./bar { Notch, fits_beneath, last_notch, touches }
-import ./cast { Who }
+import ./cast { Entrant, Sweetheart, Who }
 import ./figure { Figure }
 import ./flatness { Level, sky_high, top_between_ends }
+import ./scheme { History, Scheme }
 
 // The birds take this many ticks to put the bar back.
 pub const lifting_time = 26
@@ -11,7 +13,14 @@ pub const lifting_time = 26
 // Each count is the ticks since the bar began to do that.
 pub type Bar = up | fallen(u8) | lifting(u8)
 
-pub data Ribbon { who: Who, verdict: Verdict, notch: Notch, is_record: Bool }
+pub data Ribbon {
+  who: Who,
+  verdict: Verdict,
+  notch: Notch,
+  is_record: Bool,
+  sweetheart: Sweetheart? = none,
+  scheme: Scheme? = none,
+}
 
 pub type Contest {
   pub readonly notch: Notch = 0,
@@ -24,6 +33,7 @@ pub type Contest {
   pub readonly old_ribbons: Int = 0,
   // The top of whoever has cleared the bar flattest since Grandmother last set off.
   pub readonly to_beat: Level = sky_high,
+  histories: Map<Entrant, History> = Map(),
 }
   // Nobody else so much as tries a notch that Grandmother hasn't already cleared.
   claim every attempt in @attempts { attempt.run.who == :grandmother or attempt.notch <= @record }
@@ -52,6 +62,14 @@ pub fn Contest.is_open(self) -> Bool {
 
 pub fn Contest.find(self, who: Who) -> Int? {
   @attempts.find_where(attempt => attempt.run.who == who)
+}
+
+pub fn Contest.history_of(self, entrant: Entrant) -> History {
+  @histories.get(entrant) else History()
+}
+
+pub fn Contest.has_scheme(self, entrant: Entrant) -> Bool {
+  entrant.who.can_scheme() and @history_of(entrant).has_failed
 }
 
 // Someone who is already creeping makes a dash from where they've got to.
@@ -164,11 +182,15 @@ pub fn Contest.advance(edit self, index: Int, take drawing: Figure) -> Ribbon? {
     @to_beat = min(@to_beat, attempt.top)
   }
 
+  entrant = attempt.run.entrant()
+  @histories[entrant] = @history_of(entrant).after(attempt.run.scheme, attempt.verdict != :cleared)
   ribbon = Ribbon {
     who: attempt.run.who,
     verdict: attempt.verdict,
     notch: attempt.notch,
     is_record,
+    sweetheart: attempt.run.sweetheart,
+    scheme: attempt.run.scheme,
   }
 
   @ribbons.push(ribbon)

@@ -1,11 +1,11 @@
 // What every scheme is told about one moment of a go. Each is drawn going from left to right.
 import math { pi }
-import ../cast/couples { Sweetheart }
 import ../cast/portraits { portrait }
 import ../cast/pose { Mood, Pose }
 import ../crayon/curves { Spot, mix, ramp }
 import ../crayon/sketch { Peg, Sketch }
 import ../rules/attempt { Run }
+import ../rules/cast { Sweetheart }
 import ../village/limbo { ceiling }
 
 // `progress` goes from 0 to 1, and so does `shock` once they've hit the bar.

@@ -1,8 +1,8 @@
 // Finds the act for a go, which is either the plain limbo or a scheme.
-import ../cast/couples { Sweetheart }
 import ../cast/portraits { portrait }
 import ../cast/pose { Pose }
 import ../crayon/sketch { Sketch }
+import ../rules/cast { Sweetheart }
 import ../schemes/carpet
 import ../schemes/disguise
 import ../schemes/mangle

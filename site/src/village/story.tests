@@ -12,7 +12,12 @@ test "the caption doesn't say that the bar stays up while it lies on the grass" 
 
 test "the scarecrow isn't said to go over, when his hat gets there just before he hits the bar" {
   var village = Village(2)
-  while not village.contest.attempts.any(it => it.verdict == :went_over) { village.tick() }
+  while not village.contest.attempts.any(
+    it => it.run.who == :scarecrow and it.verdict == :went_over
+  ) {
+    village.tick()
+  }
+
   expect caption(village) == "The scarecrow has no backbone, which ought to help."
 }
 

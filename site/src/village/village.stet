@@ -1,6 +1,6 @@
 // The life of the green, one tick at a time. A seed and the same taps always give the same story.
 import random { Rng }
-import ../cast/couples { Sweetheart, couple_of }
+import ../cast/couples { couple_of }
 import ../cast/pose { Pose }
 import ../crayon/curves { Spot, ramp }
 import ../crayon/sketch { in_cm }
@@ -9,7 +9,7 @@ import ../rules/bar
 import ../rules/calendar {
   Hour, Month, Weather, day_length, dusk, nightfall, noon, ticks_per_second,
 }
-import ../rules/cast { Who }
+import ../rules/cast { Entrant, Sweetheart, Who }
 import ../rules/contest { Contest, Ribbon }
 import ./acts { act_of }
 import ./limbo { next_frame }
@@ -37,11 +37,18 @@ pub type Village {
   // This is the rival whom her latest go was an answer to.
   pub readonly answered: Who? = none,
   dice: Rng,
+  scheme_dice: Rng,
 }
 
 // It opens at the first wedding, just before the limbo.
 pub fn Village.new(seed: Int) -> Village {
-  var village = Village { seed, couple: couple_of(1, seed), dice: random.new(seed) }
+  var village = Village {
+    seed,
+    couple: couple_of(1, seed),
+    dice: random.new(seed),
+    scheme_dice: random.stream(seed, -1),
+  }
+
   village.welcome_visitors()
   for i in 0..village.residents.size {
     village.residents[i].spot = village.home_of(village.residents[i])
@@ -61,6 +68,16 @@ pub fn Village.is_wedding_on(self) -> Bool { @month() == :june and @hour >= noon
 pub fn Village.version(self) -> Int { @ticks / 6 % 3 }
 
 pub fn Village.resident(self, who: Who) -> Resident? { @residents.first_where(it => it.who == who) }
+
+pub fn Village.entrant(self, who: Who) -> Entrant {
+  match who {
+    :first_wed => Entrant { who, sweetheart: @couple.0 }
+    :second_wed => Entrant { who, sweetheart: @couple.1 }
+    else => Entrant { who }
+  }
+}
+
+pub fn Village.has_scheme(self, who: Who) -> Bool { @contest.has_scheme(@entrant(who)) }
 
 pub fn Village.pose_of(self, resident: Resident) -> Pose {
   is_dozing = @hour > nightfall and resident.stride == 0.0 and resident.mood == :calm
@@ -219,8 +236,21 @@ fn Village.start_next_go(edit self) {
     @start_grandmother(next.side())
   } else {
     @line.remove(who)
-    @contest.begin(program.plan_run(who, next.side(), @contest.notch, edit @dice))
+    run = @plan_run(who, next.side())
+    @contest.begin(run)
   }
+}
+
+fn Village.plan_run(edit self, who: Who, from: Side) -> Run {
+  var run = program.plan_run(who, from, @contest.notch, edit @dice)
+  run.sweetheart = @entrant(who).sweetheart
+  if @has_scheme(who) {
+    schemes = @contest.history_of(@entrant(who)).fresh_schemes()
+    run.scheme = schemes[@scheme_dice.below(schemes.size)]
+    run.pace = :scheming
+  }
+
+  run
 }
 
 fn Village.start_grandmother(edit self, from: Side) {
