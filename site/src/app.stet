@@ -70,7 +70,7 @@ view Facts() {
     }
     <li id="ribbons">{playback.village.contest.ribbons.size.with_noun("ribbon", "ribbons")}</li>
     if playback.village.contest.ribbons.last() is some(ribbon) {
-      <li id="last-go">{story.outcome(playback.village, ribbon)}</li>
+      <li id="last-go">{story.outcome(ribbon)}</li>
     }
   </ul>
 }

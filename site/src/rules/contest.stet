@@ -22,6 +22,8 @@ pub data Ribbon {
   scheme: Scheme? = none,
 }
 
+pub fn Ribbon.entrant(self) -> Entrant { Entrant { who: @who, sweetheart: @sweetheart } }
+
 pub type Contest {
   pub readonly notch: Notch = 0,
   // The lowest notch that Grandmother has cleared.

@@ -4,8 +4,9 @@ import ../crayon/sketch { in_cm }
 import ../rules/attempt { Attempt, course }
 import ../rules/bar { Notch }
 import ../rules/calendar { nightfall }
-import ../rules/cast { Who }
+import ../rules/cast { Entrant, Who }
 import ../rules/contest { Ribbon }
+import ../rules/scheme { Scheme }
 import ./village { Village }
 
 table trying(who: Who) -> Str {
@@ -47,12 +48,41 @@ table knocking(who: Who) -> Str? {
   else      => none
 }
 
-pub fn name_of(village: Village, who: Who) -> Text {
-  match who {
-    :first_wed => village.couple.0.title
-    :second_wed => village.couple.1.title
-    else => who.title
+fn trying_scheme(scheme: Scheme, them: Str) -> Text {
+  match scheme {
+    :mangle => "A few turns of the mangle should flatten {them} nicely."
+    :disguise => "Here comes Grandmother, who is certainly not {them} in a wig."
+    :springs => "Boing, boing. Somebody has put {them} on springs."
+    :tea_tray => "Tea is served, at speed, with {them} on the tray."
+    :carpet => "It's only a passing carpet, and nothing to do with {them}."
+    :tonic => "The bottle says to drink it, and soon there's much less of {them}."
   }
+}
+
+fn knocking_with(scheme: Scheme, them: Str) -> Text {
+  match scheme {
+    :mangle => "Pop! The mangle wears off {them} a moment too soon."
+    :disguise => "The wig stands on end. Why, it was {them} all along!"
+    :springs => "The springs deliver {them} straight onto the bar."
+    :tea_tray => "The tea tray hits a bump, and spills {them}."
+    :carpet => "There's a ruck in the carpet, and it's {them}."
+    :tonic => "Hic! The tonic fails, and there's suddenly a lot more of {them}."
+  }
+}
+
+table manner(scheme: Scheme) -> Str {
+  :mangle   => "after the mangle"
+  :disguise => "in disguise"
+  :springs  => "on springs"
+  :tea_tray => "on a tea tray"
+  :carpet   => "in a rolled carpet"
+  :tonic    => "after the shrinking tonic"
+}
+
+pub fn name_of(village: Village, who: Who) -> Text { village.entrant(who).title() }
+
+fn in_a_sentence(entrant: Entrant) -> Text {
+  entrant.sweetheart?.title else "the {entrant.who.title.lower_ascii()}"
 }
 
 pub fn caption(village: Village) -> Text {
@@ -87,9 +117,12 @@ fn about_attempt(village: Village, attempt: Attempt) -> Text {
 
   // A hat can be over the bar just before its wearer walks into it.
   is_past_the_middle = village.resident(who)?.side() == attempt.run.from.opposite()
+  them = in_a_sentence(attempt.run.entrant())
   match attempt.verdict {
+    :knocked if attempt.run.scheme is some(scheme) => knocking_with(scheme, them)
     :knocked => knocking(who) else "Clonk! Down comes the bar."
     :went_over if is_past_the_middle => "Over is not the same as under."
+    _ if attempt.run.scheme is some(scheme) => trying_scheme(scheme, them)
     _ if who is :first_wed | :second_wed => "{name_of(village, who)} {trying(who)}"
     else => trying(who)
   }
@@ -99,11 +132,17 @@ fn about_grandmother(village: Village, attempt: Attempt) -> Text {
   if attempt.notch > village.contest.record {
     feat = if attempt.notch == 1 {
       "wins the limbo, handbag and all"
+    } else if village.has_answered_mangle {
+      "goes one notch lower, with no need of a mangle"
     } else {
       "goes one notch lower"
     }
 
     return "{marriage(village)}, and Grandmother {feat}."
+  }
+
+  if village.has_answered_mangle {
+    return "Grandmother goes flatter still. She has never needed a mangle."
   }
 
   if village.is_wedding_on() { return "Grandmother shows them how it's done." }
@@ -123,16 +162,17 @@ fn about_creeper(attempt: Attempt) -> Text {
   }
 }
 
-pub fn outcome(village: Village, ribbon: Ribbon) -> Text {
+pub fn outcome(ribbon: Ribbon) -> Text {
+  how: Text = if ribbon.scheme is some(scheme) { ", {manner(scheme)}" } else { "" }
   result = match ribbon.verdict {
     :cleared if ribbon.is_record => "set the record"
     :cleared if ribbon.who == :grandmother => "went under, of course"
-    :cleared => "got under"
-    :went_over => "went over, which doesn't count"
-    :knocked => "knocked it off"
+    :cleared => "got under{how}"
+    :went_over => "went over{how}, which doesn't count"
+    :knocked => "knocked it off{how}"
   }
 
-  "{name_of(village, ribbon.who)} {result}"
+  "{ribbon.entrant().title()} {result}"
 }
 
 // The later notches are so close that it takes decimals to tell them apart.

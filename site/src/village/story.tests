@@ -1,4 +1,6 @@
 import random
+import ../rules/attempt { Verdict }
+import ./village { about_to, finish_go, have_a_go, set_off }
 
 test "the caption doesn't say that the bar stays up while it lies on the grass" {
   var village = Village(1)
@@ -68,4 +70,104 @@ test "someone is said to go over just when that's how their go ends" {
   }
 
   expect leaps > 0 and near_things > 0
+}
+
+test "each scheme has its own captions for trying and for knocking, which name the schemer" {
+  set_time_limit(3m)
+  (who, name) = each((Who.geese, "the geese"), (Who.first_wed, "Wilf"))
+  var captions = Map<(Scheme, Bool), Text>()
+  for seed in 1..200 {
+    var village = Village(seed)
+    if who == :first_wed and village.couple.0 != :wilf { continue }
+    while village.day < 11 and captions.size < 12 {
+      village.send(who)
+      village.tick()
+      attempt = village.contest.attempts.first_where(it => it.run.who == who) else continue
+      scheme = attempt.run.scheme else continue
+      if attempt.verdict == :went_over { continue }
+      captions[(scheme, attempt.verdict == :knocked)] = caption(village)
+    }
+  }
+
+  expect Set.of(captions.values()).size == 12
+  expect captions.all((_, words) => words.contains(name))
+}
+
+test "the postman gets under after the mangle, and Grandmother goes flatter still" {
+  set_time_limit(120s)
+  var village = about_to(:postman, :mangle, :cleared)
+  expect caption(village) == "A few turns of the mangle should flatten the postman nicely."
+  earlier = village.contest.ribbons.size
+  ribbon = finish_go(edit village, :postman)
+  expect outcome(ribbon) == "Postman got under, after the mangle"
+  expect village.contest.ribbons[earlier..] == [ribbon] and not ribbon.is_record
+
+  his_top = village.contest.to_beat
+  set_off(edit village, :grandmother)
+  for _ in 0..160 { village.tick() }
+  expect caption(village) == "Grandmother goes flatter still. She has never needed a mangle."
+  hers = village.contest.attempts.last() else panic("she has finished")
+  expect 0 < hers.top < his_top - 1_000 and his_top < 30_000
+  _ = finish_go(edit village, :grandmother)
+  expect height_in_words(village.contest.record) == "96 cm"
+
+  set_off(edit village, :grandmother)
+  expect not caption(village).contains("mangle")
+}
+
+test "she mentions the mangle just when it has got someone under, at a wedding too" {
+  set_time_limit(3m)
+  var at_weddings = 0
+  for seed in 1..=12 {
+    if at_weddings > 0 { break }
+    var village = Village(seed), was_mangled = false
+    while village.day < 37 {
+      village.send(if village.hour % 400 < 200 { :dog } else { :postman })
+      runner = village.contest.attempts.first_where(it => it.run.pace != :creeping)
+      village.tick()
+      if runner is some(it) and it.run.scheme == :mangle and it.verdict == :cleared {
+        if village.contest.find(it.run.who) is none { was_mangled = true }
+      }
+
+      if runner is not none or village.contest.find(:grandmother) is none { continue }
+      expect caption(village).contains("mangle") == was_mangled
+      if was_mangled and village.contest.notch > village.contest.record { at_weddings += 1 }
+      was_mangled = false
+    }
+  }
+
+  expect at_weddings > 0
+}
+
+test "geese in disguise get a ribbon of their own, and no rosette" {
+  set_time_limit(120s)
+  (verdict, words) = each(
+    (Verdict.cleared, "Geese got under, in disguise"),
+    (Verdict.knocked, "Geese knocked it off, in disguise"),
+  )
+  var village = about_to(:geese, :disguise, verdict)
+  earlier = village.contest.ribbons.size
+  expect outcome(finish_go(edit village, :geese)) == words
+  expect village.contest.ribbons[earlier..]
+    == [Ribbon { who: :geese, verdict, notch: 1, is_record: false, scheme: :disguise }]
+}
+
+test "the cow goes over on springs, which leaves the bar up and calls for another scheme" {
+  set_time_limit(120s)
+  var village = about_to(:cow, :springs, :went_over)
+  while village.contest.find(:cow) is not none {
+    village.tick()
+    expect village.contest.bar == :up
+  }
+
+  ribbon = village.contest.ribbons.last() else panic("no ribbon")
+  expect outcome(ribbon) == "Cow went over, on springs, which doesn't count"
+  expect have_a_go(edit village, :cow).scheme is some(next) and next != :springs
+}
+
+test "a newlywed's go keeps their name once the next couple have come" {
+  var village = Village(1)
+  ribbon = finish_go(edit village, :first_wed)
+  while village.year() < 2 { village.tick() }
+  expect outcome(ribbon).starts_with("Wilf ") and name_of(village, :first_wed) != "Wilf"
 }

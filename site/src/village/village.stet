@@ -36,6 +36,9 @@ pub type Village {
   rival: Resident? = none,
   // This is the rival whom her latest go was an answer to.
   pub readonly answered: Who? = none,
+  // The mangle gets an answer too, even if someone else has gone flatter.
+  has_mangle_to_answer: Bool = false,
+  pub readonly has_answered_mangle: Bool = false,
   dice: Rng,
   scheme_dice: Rng,
 }
@@ -260,15 +263,20 @@ fn Village.start_grandmother(edit self, from: Side) {
   if @month() == :june and @hour == noon {
     if not @contest.attempts.is_empty() { return }
     @contest.begin_record(from, aim: @grandmothers_aim(90))
-    @answered = @rival.take()?.who
+    @answer_rivals()
     @hour += 1
   } else if @hour == day_length or not @is_grandmother_due(head_start) {
     @contest.begin(Run { who: :grandmother, from, aim: @grandmothers_aim(84) })
-    @answered = @rival.take()?.who
+    @answer_rivals()
     if @hour == day_length { @begin_day() }
   }
 
   @line.remove(:grandmother)
+}
+
+fn Village.answer_rivals(edit self) {
+  @answered = @rival.take()?.who
+  @has_answered_mangle = replace(edit @has_mangle_to_answer, false)
 }
 
 // However flat her rival went, she goes flatter.
@@ -363,6 +371,7 @@ fn Village.react(edit self, ribbon: Ribbon, runner: Resident) {
 
   is_flattest = runner.flattest < (@rival?.flattest else F64.infinity())
   if is_flattest and not ribbon.is_record { @rival = runner }
+  if ribbon.scheme == :mangle { @has_mangle_to_answer = true }
 }
 
 fn Village.walk(edit self, index: Int) {
