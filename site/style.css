@@ -80,6 +80,27 @@ button.waiting, button[aria-pressed="true"]:enabled { --pressure: 45%; box-shado
 button.hurry { --crayon: #f3b922; font-weight: 700 }
 button.pause { min-width: 5.4rem }
 
+/* The tag hangs on a button's top edge, so that no button moves under a finger as tags come and go. */
+.senders { row-gap: 0.7rem; margin-top: 0.2rem }
+.senders button { position: relative; overflow: visible }
+
+.scheme {
+  position: absolute;
+  top: -0.68rem;
+  left: 50%;
+  translate: -50%;
+  display: flex;
+  align-items: center;
+  padding: 0 0.25rem 0 0.1rem;
+  border: 1px solid #a56d0a;
+  border-radius: 6px 4px 7px 3px;
+  background: #ffdf3d;
+  font-size: 0.68rem;
+  line-height: 1.15;
+}
+
+button .scheme svg { width: 1em; height: 1em }
+
 main > footer {
   display: flex;
   align-items: center;

@@ -29,13 +29,19 @@ view Senders() {
     <span class="hint">"Tap anyone to send them:"</span>
     for who in Who.all {
       if playback.village.resident(who) is none { continue }
+      name = story.name_of(playback.village, who)
+      has_scheme = playback.village.has_scheme(who)
       <button
+        aria-label={if has_scheme { "{name}, with a scheme" } else { name }}
         class.waiting={playback.village.line.has(who)}
         style.--crayon={who.ribbon.color}
         disabled={not playback.village.can_send(who)}
         on.click={playback.send(who)}
       >
-        {story.name_of(playback.village, who)}
+        {name}
+        if has_scheme {
+          <span class="scheme"><Icon name={icons.lightbulb}/>"scheme"</span>
+        }
       </button>
     }
   </div>

@@ -1,4 +1,4 @@
-import test_tabs { BrowserTab, TestColor, becomes_true, css, open_blank_tab, wait }
+import test_tabs { BrowserTab, TestColor, becomes_true, css, open_blank_tab, role, wait }
 
 with test_tabs
 
@@ -206,4 +206,36 @@ test "the month's name stands out from the sky at night" {
   expect across_the_name.count(color => color.g > 200) >= 12
   expect across_the_name.count(color => color.g < 140) >= 5
   expect below_it.all(color => color.g < 200)
+}
+
+// The postman knocks the bar off, and is sent again.
+fn send_postman_twice(tab: BrowserTab) {
+  tab.click("Postman")
+  wait_for(tab, ".caption", "The postman leans back, and loses his letters.")
+  expect words(tab, ".scheme") == ""
+  wait_for(tab, "#last-go", "Postman knocked it off")
+  expect words(tab, ".scheme") == "scheme"
+  tab.click(role(:button, "Postman, with a scheme"))
+}
+
+test "the postman's button says that he has a scheme, until one gets him under" {
+  set_time_limit(3m)
+  tab = open_village()
+  send_postman_twice(tab)
+  wait_for(tab, ".caption", "A few turns of the mangle should flatten the postman nicely.")
+  wait_for(tab, "#last-go", "Postman got under, after the mangle")
+  expect words(tab, ".scheme") == "" and words(tab, "#ribbons") == "3 ribbons"
+  tab.click(role(:button, "Postman"))
+  wait_for(tab, ".caption", "Grandmother goes flatter still. She has never needed a mangle.")
+  wait_for(tab, ".caption", "The postman leans back, and loses his letters.")
+  expect words(tab, "#record") == "Record: Grandmother, 96 cm"
+}
+
+test "if his scheme fails, his button says that he has another" {
+  set_time_limit(3m)
+  tab = open_village(address: "/?seed=6")
+  send_postman_twice(tab)
+  wait_for(tab, ".caption", "The wig stands on end. Why, it was the postman all along!")
+  wait_for(tab, "#last-go", "Postman knocked it off, in disguise")
+  expect tab.is_visible(role(:button, "Postman, with a scheme"))
 }

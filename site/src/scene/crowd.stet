@@ -1,12 +1,15 @@
 // Everyone who isn't at the bar, and who is under the pointer.
 import ../cast/portraits { portrait }
+import ../cast/pose { Pose }
 import ../crayon/curves { Spot, distance, nearest_between }
-import ../crayon/sketch { in_cm, in_units }
+import ../crayon/sketch { Sketch, in_cm, in_units }
 import ../rules/cast { Who }
 import ../rules/figure { Figure, Point }
 import ../rules/fill { covers }
+import ../schemes/stunt { head_of }
 import ../village/resident { Resident }
 import ../village/village { Village }
+import ./signs { light_bulb }
 
 // A tap this close to someone's crayon counts, so that a finger needn't hit a stem exactly.
 const fingertip = 32.0
@@ -32,10 +35,19 @@ pub fn standing(village: Village, resident: Resident) -> Figure {
   (x, y) = resident.spot
   size = (1.0 - y / 650.0).clamp(0.8, 1.0)
   hop = if resident.mood == :glad { 9.0 * pose.sway(9).abs() } else { 0.0 }
-  portrait(resident.who, pose, village.couple)
-    .scaled(resident.facing.sign * size, size)
+  var sketch = portrait(resident.who, pose, village.couple)
+  if village.has_scheme(resident.who) { sketch.add(bright_idea(resident.who, sketch, pose)) }
+  sketch.scaled(resident.facing.sign * size, size)
     .moved(x, y + hop)
     .inked(version: village.version())
+}
+
+// The sun and the moon have theirs beside them, since overhead could be out of the picture.
+fn bright_idea(who: Who, schemer: Sketch, pose: Pose) -> Sketch {
+  bulb = light_bulb(pose.sway(6))
+  bounds = schemer.bounds()
+  if who.lives_in_the_sky() { return bulb.turned(0.5).moved(bounds.left - 2.0, 68) }
+  bulb.moved(head_of(schemer).spot.0, bounds.top + 2.0)
 }
 
 // This is whoever is painted on top there, or else whoever is nearest.

@@ -3,7 +3,7 @@ import ../crayon/curves { between }
 import ../rules/bar { touches }
 import ../rules/figure { Point }
 import ../rules/fill { covers }
-import ../village/village { village_at }
+import ../village/village { about_to, finish_go, village_at }
 import ./green { figures_on_the_green }
 
 test "a tap finds whoever is drawn there" {
@@ -108,4 +108,35 @@ test "the sun misses the bar whenever it's sent, even while the bar is at its hi
       expect not touches(standing(village, sun), village.contest.notch)
     }
   }
+}
+
+// A bulb is told by its slate cap, which comes last, after its yellow glass and its filament.
+fn has_bulb(figure: Figure) -> Bool {
+  figure.marks[figure.marks.size - 3..].map(mark => mark.crayon) == [:yellow, :brown, :slate]
+}
+
+test "just those with a scheme coming have a light bulb, and it's inside the picture" {
+  set_time_limit(3m)
+  var village = Village(7), lit = Set<Who>()
+  while village.year() < 8 {
+    for _ in 0..100 { village.tick() }
+    for it in bystanders(village) {
+      figure = standing(village, it)
+      expect has_bulb(figure) == village.has_scheme(it.who)
+      if not has_bulb(figure) { continue }
+      lit.add(it.who)
+      expect figure.marks[figure.marks.size - 3].points.all(point => point.y < 515_000)
+    }
+  }
+
+  expect lit.size == Who.all.size - 3
+}
+
+test "after the mangle, the postman walks home in his usual shape and with no bulb" {
+  set_time_limit(120s)
+  var village = about_to(:postman, :mangle, :cleared)
+  _ = finish_go(edit village, :postman)
+  postman = standing(village, village.resident(:postman) else panic("no postman"))
+  expect not has_bulb(postman)
+    and postman.marks.any(it => it.points.any(point => point.y > 160_000))
 }

@@ -1,5 +1,5 @@
-// The writing in the picture.
-import ../crayon/curves { mix, ramp }
+// The writing and the signs in the picture.
+import ../crayon/curves { mix, ramp, turn }
 import ../crayon/lettering { lettered }
 import ../crayon/sketch { Sketch }
 import ../rules/bar { Notch }
@@ -51,6 +51,21 @@ pub fn clonk(bar: Bar) -> Sketch {
   sketch.puff(:yellow, 0, 14, 96, 40)
   sketch.add(lettered("Clonk!", 29, [:red]).moved(4, 0))
   sketch.scaled(size, size).turned(0.12).moved(0, 226)
+}
+
+// Its thought bubble stands on the origin, and its rays pulse as `flicker` goes from -1 to 1.
+pub fn light_bulb(flicker: F64) -> Sketch {
+  var sketch = Sketch()
+  sketch.puff(:white, 0, 0, 32, 34)
+  for i in -2..=2 {
+    angle = 0.75 * F64(i)
+    sketch.line(:orange, [turn((0, 19), angle), turn((0, 25.0 + 2.0 * flicker), angle)], width: 3.2)
+  }
+
+  sketch.blob(:yellow, [(-6, -19), (-9, -11), (-14, 2), (0, 14), (14, 2), (9, -11), (6, -19)])
+  sketch.line(:brown, [(-2, -18), (-5, 1), (0, -3), (5, 1), (2, -18)], width: 1.6)
+  sketch.box(:slate, -6, -28, 12, 9)
+  sketch.moved(0, 34)
 }
 
 expect board_words(2) == ("Record", "Grandmother", "68 cm")
