@@ -239,3 +239,27 @@ test "if his scheme fails, his button says that he has another" {
   wait_for(tab, "#last-go", "Postman knocked it off, in disguise")
   expect tab.is_visible(role(:button, "Postman, with a scheme"))
 }
+
+// How many centimeters of the postman's red satchel there are along a line.
+fn satchel_width(tab: BrowserTab, middle: F64, y: F64, step: F64) -> F64 {
+  colors = List.filled_by(50, i => color_on_green(tab, middle + step * F64(i - 25), y))
+  step * F64(colors.count(color => color.r > color.g + 70 and color.g < color.b + 20))
+}
+
+test "on a phone, the glass paints the mangled postman at three times his size, and takes no tap" {
+  set_time_limit(3m)
+  tab = open_village()
+  tab.resize(390, 800)
+  send_postman_twice(tab)
+  wait_for(tab, ".caption", "A few turns of the mangle should flatten the postman nicely.")
+
+  // Until the glass is up, the only red there is the robin's breast.
+  expect satchel_width(tab, -28, 354, 6) < 20.0
+  wait(4500ms)
+  (real, enlarged) = (satchel_width(tab, 0, 12, 2), satchel_width(tab, -28, 354, 6))
+  expect real > 20.0 and enlarged.is_near(3.0 * real, 15) and shows_bar_at(tab, 96)
+
+  waiting = words(tab, ".waiting")
+  tap_green(tab, -28, 354)
+  expect words(tab, ".waiting") == waiting
+}

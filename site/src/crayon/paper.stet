@@ -2,7 +2,7 @@
 import browser
 import random
 import ../rules/figure { Figure, Mark }
-import ./curves { jitter }
+import ./curves { Spot, jitter }
 import ./sketch { in_cm }
 
 // The picture's size in centimeters, and how far its top is above the foot of the bar.
@@ -67,6 +67,20 @@ pub fn Sheet.lay(self, overlay: Sheet, opacity: F64 = 1.0) {
   pen = @pen
   pen.global_alpha = opacity
   pen.draw_image(overlay.pen.canvas, 0, 0, width, height)
+}
+
+// Whatever `paint` paints shows only inside the lens, enlarged, with its `focus` at `middle`.
+pub fn Sheet.enlarge(self, lens: [Spot], focus: Spot, middle: Spot, power: F64, paint: fn()) {
+  pen = @pen
+  pen.save()
+  pen.begin_path()
+  for (x, y) in lens { pen.line_to(width / 2.0 + x, top - y) }
+  pen.clip()
+  pen.translate(width / 2.0 + middle.0, top - middle.1)
+  pen.scale(power, power)
+  pen.translate(-width / 2.0 - focus.0, focus.1 - top)
+  paint()
+  pen.restore()
 }
 
 // Turns everything so far toward the blue of evening.

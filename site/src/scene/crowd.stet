@@ -9,6 +9,7 @@ import ../rules/fill { covers }
 import ../schemes/stunt { head_of }
 import ../village/resident { Resident }
 import ../village/village { Village }
+import ./glass { glass_over }
 import ./signs { light_bulb }
 
 // A tap this close to someone's crayon counts, so that a finger needn't hit a stem exactly.
@@ -50,8 +51,9 @@ fn bright_idea(who: Who, schemer: Sketch, pose: Pose) -> Sketch {
   bulb.moved(head_of(schemer).spot.0, bounds.top + 2.0)
 }
 
-// This is whoever is painted on top there, or else whoever is nearest.
+// This is whoever is painted on top there, or else whoever is nearest. On the glass, it's nobody.
 pub fn who_is_at(village: Village, spot: Spot) -> Who? {
+  if glass_over(village) is some(held) and gap_to(held.figure(), spot) == 0.0 { return none }
   var nearest: Who? = none, least = fingertip
   for (who, figure) in back_to_front(village) {
     gap = gap_to(figure, spot)

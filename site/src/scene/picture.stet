@@ -11,6 +11,7 @@ import ../scenery/sky
 import ../village/village { Village }
 import ./crowd { standing }
 import ./daylight { darkness, sunset }
+import ./glass { Glass, glass_over }
 import ./green { figures_on_the_green }
 import ./signs
 import ./weather { clouds, flurry }
@@ -67,10 +68,24 @@ pub fn Picture.paint(edit self, village: Village, gloom: F64) {
   @paint_land(village)
   @sheet.dim(0.6 * dark)
   @paint_night_lights(village, dark)
-  @paint_all(figures_on_the_green(village))
+  figures = figures_on_the_green(village)
+  @paint_all(figures)
   @sheet.paint(in_the_air(village).inked(), opacity: 1.0 - darkness(village.hour))
+  if glass_over(village) is some(held) { @paint_glass(held, village, figures, dark) }
   @sheet.dim(0.2 * dark)
   @sheet.lay(@grain)
+}
+
+// The glass has no drawings of its own. It shows the same land and figures again, only larger.
+fn Picture.paint_glass(self, held: Glass, village: Village, figures: [Figure], dark: F64) {
+  @sheet.paint(held.figure())
+  @sheet.enlarge(held.lens(), held.focus, glass.middle, glass.power, () => {
+    @paint_land(village)
+    @sheet.dim(0.6 * dark)
+    @paint_all(figures)
+  })
+
+  @sheet.paint(held.gleam())
 }
 
 fn in_the_air(village: Village) -> Sketch {

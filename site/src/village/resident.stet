@@ -3,6 +3,7 @@ import ../cast/pose { Mood }
 import ../crayon/curves { Spot, between, distance }
 import ../rules/attempt { Side }
 import ../rules/cast { Who }
+import ./limbo { is_a_creeper }
 import ./places
 
 // These are in centimeters a tick.
@@ -13,6 +14,10 @@ const flying_speed = 12.0
 const safe_height = 150.0
 
 const mood_ticks = 50
+
+// Anyone under 30 cm needs the magnifying glass. The rest is for the crayon's wobble.
+const too_flat_to_see = 30.7
+pub const focusing_time = 6
 
 pub data Resident {
   who: Who,
@@ -26,6 +31,8 @@ pub data Resident {
   is_aloft: Bool,
   // This is the flattest they've been during their latest run, in centimeters.
   flattest: F64 = 0.0,
+  // This counts up to the focusing time while they're too flat to see, and then back down.
+  ticks_flat: Int = 0,
 }
 
 pub fn Resident.new(who: Who) -> Resident {
@@ -51,6 +58,11 @@ pub fn Resident.feel(edit self, mood: Mood) {
 
 pub fn Resident.calm_down(edit self) {
   if @mood_left > 0 { @mood_left -= 1 } else { @mood = :calm }
+}
+
+pub fn Resident.count_flat_ticks(edit self, top: F64) {
+  is_flat = top < too_flat_to_see and not is_a_creeper(@who)
+  @ticks_flat = if is_flat { min(@ticks_flat + 1, focusing_time) } else { max(@ticks_flat - 1, 0) }
 }
 
 pub fn Resident.step_toward(edit self, goal: Spot) {

@@ -351,6 +351,7 @@ fn Village.advance_attempt(edit self, index: Int) {
   act = act_of(frame, @pose_of(runner), @couple)
   top = act.sketch.bounds().top
   runner.flattest = if @contest.attempts[index].step == 0 { top } else { min(runner.flattest, top) }
+  runner.count_flat_ticks(top)
   runner.spot = act.spot
   @residents[at] = runner
   if act.is_spilling {
@@ -378,6 +379,7 @@ fn Village.walk(edit self, index: Int) {
   var walker = @residents[index]
   if @contest.find(walker.who) is not none { return }
   walker.calm_down()
+  walker.ticks_flat = 0
   if @contest.bar == :fallen(0) and walker.who != :grandmother { walker.feel(:startled) }
   goal = @goal_of(walker)
   if walker.is_aloft { walker.spot = goal } else { walker.step_toward(goal) }
