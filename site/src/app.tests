@@ -263,3 +263,23 @@ test "on a phone, the glass paints the mangled postman at three times his size, 
   tap_green(tab, -28, 354)
   expect words(tab, ".waiting") == waiting
 }
+
+// This looks around the lowest knot of the near post.
+fn shows_rosette(tab: BrowserTab) -> Bool {
+  colors = [(-11.0, 0.0), (11.0, 0.0), (-8.0, -8.0), (8.0, -8.0), (0.0, -11.0), (8.0, 8.0)].map(
+    ((x, y)) => color_on_green(tab, 67.0 + x, 146.0 + y)
+  )
+  colors.count(color => color.r > color.g + 25 and color.g > color.b + 70) >= 4
+}
+
+test "on a phone, the second wedding's rosette is painted on a post" {
+  set_time_limit(10m)
+  tab = open_village()
+  tab.resize(390, 800)
+  tab.click("Hurry the year")
+  wait_for(tab, "#date", "June, year 2")
+  expect not shows_rosette(tab)
+  wait_for(tab, "#record", "Record: Grandmother, 68 cm")
+  expect shows_rosette(tab)
+  expect 0.0 < tab.bounding_box(css("canvas")).x + on_canvas(tab, 67, 146).0 < 390.0
+}
