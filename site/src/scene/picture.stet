@@ -113,8 +113,8 @@ fn Picture.paint_night_lights(self, village: Village, dark: F64) {
     @sheet.paint(windows(:yellow).inked(), opacity: dark)
   }
 
-  @paint_if_aloft(village, :moon)
   @sheet.paint(signs.heading(village, dark).inked(wobble: 1.2))
+  @paint_if_aloft(village, :moon)
 }
 
 fn Picture.paint_if_aloft(self, village: Village, who: Who) {
