@@ -41,6 +41,14 @@ pub type Contest {
   claim every attempt in @attempts { attempt.run.who == :grandmother or attempt.notch <= @record }
   claim every ribbon in @ribbons { ribbon.notch <= @record }
   claim every ribbon in @ribbons { ribbon.who == :grandmother or not ribbon.is_record }
+  claim every ribbon in @ribbons { ribbon.scheme is none or not ribbon.is_record }
+  // Each go has the scheme that it's due. Nobody has two goes at once, so that can't change midway.
+  claim every attempt in @attempts {
+    is_due(attempt.run, @histories.get(attempt.run.entrant()) else History())
+  }
+  claim every later in 0..@attempts.size {
+    every earlier in 0..later { @attempts[earlier].run.who != @attempts[later].run.who }
+  }
   claim @record <= @notch <= @record + 1
   claim 0 <= @old_ribbons <= @ribbons.size
   // Everyone is judged against the bar that's drawn, which is never up while they touch it.
@@ -49,7 +57,20 @@ pub type Contest {
     every attempt in @attempts { not touches(attempt.figure, @notch) }
   }
 
+pub spec fn is_due(run: Run, history: History) -> Bool {
+  is_scheming = history.has_failed and run.who is not :grandmother | :sunflowers | :snowman
+  if run.scheme is some(scheme) {
+    is_scheming and history.is_fresh(scheme)
+  } else {
+    not is_scheming
+  }
+}
+
 pub fn Contest.new() -> Contest {
+  claim every entrant: Entrant {
+    not result.history_of(entrant).has_failed and result.history_of(entrant).round.is_empty()
+  }
+
   claim result.bar == :up and result.record == 0 and result.ribbons.is_empty()
 
   Contest {}
@@ -76,7 +97,7 @@ pub fn Contest.has_scheme(self, entrant: Entrant) -> Bool {
 
 // Someone who is already creeping makes a dash from where they've got to.
 pub fn Contest.begin(edit self, run: Run) {
-  proved require @is_open()
+  proved require @is_open() and is_due(run, @history_of(run.entrant()))
   claim identical(self, Contest { ..old self, attempts: @attempts, to_beat: @to_beat })
   claim @attempts.any(attempt => attempt.run.who == run.who)
 
@@ -109,7 +130,7 @@ pub fn Contest.begin(edit self, run: Run) {
 pub fn Contest.begin_record(edit self, from: Side, aim: u8 = 90) {
   proved require @is_open() and @attempts.is_empty()
   claim @notch == min(old @record + 1, last_notch)
-  claim @record == old @record and @bar == :up
+  claim @record == old @record and @bar == :up and identical(@histories, old @histories)
   claim @ribbons == old @ribbons and @old_ribbons == @ribbons.size
   claim @attempts.size == 1 and @attempts[0].run.who == :grandmother
   claim @attempts[0].to_beat == old @to_beat and @to_beat == sky_high
@@ -171,6 +192,20 @@ pub fn Contest.advance(edit self, index: Int, take drawing: Figure) -> Ribbon? {
     @to_beat == min(old @to_beat, max(before.top, top_between_ends(old drawing)))
   } else {
     @to_beat == old @to_beat
+  }
+
+  // A finished go is remembered for whoever made it, and for nobody else.
+  claim if result is some(ribbon) {
+    ribbon.entrant() == before.run.entrant() and ribbon.scheme == before.run.scheme
+  }
+
+  claim every anyone: Entrant {
+    @history_of(anyone)
+      == if result is some(ribbon) and ribbon.entrant() == anyone {
+        (old @history_of(anyone)).after(ribbon.scheme, ribbon.verdict is :knocked | :went_over)
+      } else {
+        old @history_of(anyone)
+      }
   }
 
   is_touching = @attempts[index].advance(drawing)

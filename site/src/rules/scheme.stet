@@ -14,7 +14,16 @@ pub fn History.new() -> History { History {} }
 
 fn History.has_tried_them_all(self) -> Bool { Scheme.all.all(scheme => @round.has(scheme)) }
 
+// It isn't the one that they used last, and it doesn't come round again until they've tried them
+// all.
+pub spec fn History.is_fresh(self, scheme: Scheme) -> Bool {
+  @round.last() != scheme and (not @round.has(scheme) or every other: Scheme { @round.has(other) })
+}
+
 pub fn History.fresh_schemes(self) -> List<Scheme> {
+  claim every scheme: Scheme { result.has(scheme) == @is_fresh(scheme) }
+  claim not result.is_empty()
+
   if @has_tried_them_all() {
     Scheme.all.filter(scheme => @round.last() != scheme)
   } else {
@@ -23,6 +32,13 @@ pub fn History.fresh_schemes(self) -> List<Scheme> {
 }
 
 pub fn History.after(self, used: Scheme?, has_failed: Bool) -> History {
+  claim result.has_failed == has_failed
+  claim match used {
+    none => result.round == @round
+    some(it) if (every other: Scheme { @round.has(other) }) => result.round == [it]
+    some(it) => result.round == @round + [it]
+  }
+
   scheme = used else return History { has_failed, round: @round }
   History { has_failed, round: if @has_tried_them_all() { [scheme] } else { @round + [scheme] } }
 }

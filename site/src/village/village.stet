@@ -42,6 +42,15 @@ pub type Village {
   dice: Rng,
   scheme_dice: Rng,
 }
+  // A newlywed's go is in their own name from start to finish, since only creepers go on overnight.
+  claim every attempt in @contest.attempts {
+    run = attempt.run
+    match run.who {
+      :first_wed => run.sweetheart == @couple.0 and run.pace != :creeping
+      :second_wed => run.sweetheart == @couple.1 and run.pace != :creeping
+      else => run.sweetheart is none
+    }
+  }
 
 // It opens at the first wedding, just before the limbo.
 pub fn Village.new(seed: Int) -> Village {
@@ -226,6 +235,19 @@ fn Village.start_next_go(edit self) {
     }
   }
 
+  claim if @day == old @day {
+    @hour >= old @hour
+  } else {
+    (old @hour, @day, @hour) == (day_length, old @day + 1, 0)
+      and @contest.find(:grandmother) is not none
+  }
+
+  claim if old @month() == :june and old @hour == noon and @hour == noon + 1 {
+    @contest.notch == min(old @contest.notch + 1, bar.last_notch)
+  } else {
+    @contest.notch == old @contest.notch and (@hour == old @hour or @hour == 0)
+  }
+
   if not @contest.is_open() { return }
   if @residents.first_where(it => it.is_ready() and @wants_to_creep(it.who)) is some(creeper) {
     @contest.begin(Run { who: creeper.who, from: creeper.side(), pace: :creeping })
@@ -286,6 +308,10 @@ fn Village.grandmothers_aim(self, usual: u8) -> u8 {
 }
 
 fn Village.begin_day(edit self) {
+  proved require every attempt in @contest.attempts {
+    attempt.run.who is not :first_wed | :second_wed
+  }
+
   claim @contest.attempts == old @contest.attempts
 
   @day += 1
