@@ -2,7 +2,8 @@ import random
 import ../rules/bar { fits_beneath, height, touches }
 import ../rules/fill { covers }
 import ../rules/flatness { top_between_ends }
-import ../village/village { village_at }
+import ../rules/scheme { Scheme }
+import ../village/village { about_to, village_at }
 import ./striped_bar { extent, is_painted_at }
 
 test "a creeper stays clear while the bar falls past it, lies in front of it and is put back" {
@@ -113,5 +114,20 @@ test "nothing on the green is painted on a bar that's up, except its posts" {
       posts.near_post(contest).inked(version: village.version()),
       painted_bar(contest),
     ]
+  }
+}
+
+test "the mangle and the bottle are painted all through their go, clear of the bar and bystanders" {
+  set_time_limit(120s)
+  var village = about_to(:postman, each(Scheme.mangle, Scheme.tonic), :cleared)
+  while village.contest.attempts.first_where(it => it.run.who == :postman) is some(attempt) {
+    prop = props_of(next_frame(attempt, 0.0)).inked(version: village.version())
+    expect not prop.marks.is_empty() and figures_on_the_green(village).has(prop)
+    expect not touches(prop, attempt.notch)
+    for it in far_side(village).filter(it => it.stride == 0.0) {
+      expect not is_drawn_over(prop, standing(village, it))
+    }
+
+    village.tick()
   }
 }
