@@ -80,7 +80,7 @@ button.waiting, button[aria-pressed="true"]:enabled { --pressure: 45%; box-shado
 button.hurry { --crayon: #f3b922; font-weight: 700 }
 button.pause { min-width: 5.4rem }
 
-/* The tag hangs on a button's top edge, so that no button moves under a finger as tags come and go. */
+/* The tag hangs on a button's top edge, so that no button moves as tags come and go. */
 .senders { row-gap: 0.7rem; margin-top: 0.2rem }
 .senders button { position: relative; overflow: visible }
 
