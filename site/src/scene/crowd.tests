@@ -72,7 +72,9 @@ test "in any crowd, a tap on someone's wax finds whoever is painted on top" {
 
       // The walk is too rough to settle a tap on the very edge.
       if not has_wax_at(drawing, target, 0) { continue }
-      expect who_is_at(village, (in_cm(target.x), in_cm(target.y))) == on_top
+      is_behind_glass = glass_over(village) is some(it) and has_wax_at(it.figure(), target, 0)
+      found = who_is_at(village, (in_cm(target.x), in_cm(target.y)))
+      expect if is_behind_glass { found is none } else { found == on_top }
       if hit.size > 1 { overlaps += 1 }
     }
   }
