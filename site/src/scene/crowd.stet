@@ -48,6 +48,10 @@ fn bright_idea(who: Who, schemer: Sketch, pose: Pose) -> Sketch {
   bulb = light_bulb(pose.sway(6))
   bounds = schemer.bounds()
   if who.lives_in_the_sky() { return bulb.turned(0.5).moved(bounds.left - 2.0, 68) }
+
+  // The hare and the hedgehog stand just behind the leading goose, and the cow behind the last. A
+  // smaller bulb fits between them, over the third.
+  if who == :geese { return bulb.scaled(0.8, 0.8).moved(-6, bounds.top) }
   bulb.moved(head_of(schemer).spot.0, bounds.top + 2.0)
 }
 

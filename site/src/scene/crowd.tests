@@ -1,8 +1,11 @@
 import random
-import ../crayon/curves { between }
+import ../crayon/curves { between, turn }
+import ../rules/attempt { Side }
 import ../rules/bar { touches }
+import ../rules/calendar { Month }
 import ../rules/figure { Point }
 import ../rules/fill { covers }
+import ../village/places { home }
 import ../village/village { about_to, finish_go, village_at }
 import ./green { figures_on_the_green }
 
@@ -141,4 +144,78 @@ test "after the mangle, the postman walks home in his usual shape and with no bu
   postman = standing(village, village.resident(:postman) else panic("no postman"))
   expect not has_bulb(postman)
     and postman.marks.any(it => it.points.any(point => point.y > 160_000))
+}
+
+// Where a sketch of someone is painted while they stand in their own place, facing the bar.
+fn at_home(take sketch: Sketch, who: Who, side: Side, hop: F64) -> Sketch {
+  (x, y) = home(who, side)
+  size = min(1.0 - y / 650.0, 1.0)
+  sketch.scaled(-side.sign * size, size).moved(x, y + hop)
+}
+
+// The creepers have no pegs, so all of them counts as face.
+fn face_spots(sketch: Sketch) -> List<Point> {
+  if sketch.pegs(:head).is_empty() { return sketch.inked().marks.flat_map(mark => mark.points) }
+  sketch.pegs(:head).flat_map(head => List.filled_by(12, i => {
+    (x, y) = turn((if i == 0 { 0.0 } else { head.size() }, 0), F64(i))
+    Point { x: in_units(head.spot.0 + x), y: in_units(head.spot.1 + y) }
+  }))
+}
+
+test "while everyone is in their own place, no bulb covers anyone else's face" {
+  set_time_limit(3m)
+  (side, hop, seconds) = (each(Side.all), each(-9.0, 0.0, 9.0), each(0.0, 0.6, 1.6))
+  pose = Pose { seconds, ripeness: 1.0 }
+  cast = Who.all.filter(who => not who.lives_in_the_sky())
+  for schemer in cast.filter(who => who.can_scheme()) {
+    idea = bright_idea(schemer, portrait(schemer, pose, (:ada, :wilf)), pose)
+    bulb = at_home(idea, schemer, side, hop).inked()
+    for other in cast.filter(who => who != schemer) {
+      if not Month.all.any(it => schemer.is_here_in(it) and other.is_here_in(it)) { continue }
+      face = face_spots(at_home(portrait(other, pose, (:ada, :wilf)), other, side, 0))
+      is_covered = face.any(spot => gap_to(bulb, spot_of(spot)) == 0.0)
+      expect (schemer, other, is_covered) == (schemer, other, false)
+    }
+  }
+}
+
+fn is_at_home(village: Village, who: Who, side: Side) -> Bool {
+  village.resident(who) is some(it) and it.is_at(home(who, side)) and it.stride == 0.0
+}
+
+// The first village in which the geese have a scheme, and they and he are at home on this side.
+fn behind_scheming_geese(who: Who, side: Side) -> Village {
+  for seed in 7..30 {
+    // The geese have one more go in every other village, which puts them on the other side.
+    var village = Village(seed)
+    if seed % 2 == 0 { village.send(:geese) }
+    while village.day < 12 {
+      village.tick()
+      if village.hour == 100 and is_at_home(village, who, side.opposite()) { village.send(who) }
+      are_home = is_at_home(village, who, side) and is_at_home(village, :geese, side)
+      if are_home and village.has_scheme(:geese) { return village }
+    }
+  }
+
+  panic("no seed has them there")
+}
+
+test "a tap on the face behind the geese sends its owner, and a tap on their bulb sends them" {
+  set_time_limit(3m)
+  (who, side) = (each(Who.hare, Who.hedgehog), each(Side.all))
+  village = behind_scheming_geese(who, side)
+  (eye, nose) = if who == :hare {
+    ((414.0, -43.0), (402.0, -47.0))
+  } else {
+    ((411.0, -81.0), (396.0, -86.0))
+  }
+
+  for (x, y) in [eye, nose] { expect who_is_at(village, (side.sign * x, y)) == who }
+  expect who_is_at(village, (side.sign * 506.0, -60)) == Who.geese
+}
+
+test "the grown sunflowers don't hide the hedgehog's face either" {
+  pose = Pose { seconds: F64(each(0..14)) / 2.0, ripeness: 1.0 }
+  flowers = at_home(portrait(:sunflowers, pose, (:ada, :wilf)), :sunflowers, :right, 0).inked()
+  expect gap_to(flowers, (411, -81)) > 0.0 and gap_to(flowers, (396, -86)) > 0.0
 }

@@ -12,18 +12,19 @@ pub const wings = 800.0
 
 // Those who share a place are never here in the same month.
 table first_place(who: Who) -> Spot {
-  :grandmother                        => (-400, 58)
-  :postman                            => (-555, 42)
-  :geese                              => (500, -196)
-  :dog                                => (-205, -150)
-  :vicar                              => (478, 76)
-  :second_wed                         => (318, 86)
-  :first_wed or :girl or :fir         => (232, 86)
-  :scarecrow or :sheep                => (-232, 86)
-  :tuba or :cow                       => (-618, -128)
-  :sunflowers or :snowman or :cyclist => (-340, -198)
-  :hedgehog or :hare                  => (440, -100)
-  :sun or :moon                       => (-800, 200)
+  :grandmother                => (-400, 58)
+  :postman                    => (-555, 42)
+  :geese                      => (500, -196)
+  :dog                        => (-205, -150)
+  :vicar                      => (478, 76)
+  :second_wed                 => (318, 86)
+  :first_wed or :girl or :fir => (232, 86)
+  :scarecrow or :sheep        => (-232, 86)
+  :tuba or :cow               => (-618, -128)
+  :sunflowers                 => (-318, -198)
+  :snowman or :cyclist        => (-340, -198)
+  :hedgehog or :hare          => (440, -100)
+  :sun or :moon               => (-800, 200)
 }
 
 pub fn first_side(who: Who) -> Side { side_of(first_place(who)) }
