@@ -4,6 +4,7 @@ import ../rules/fill { covers }
 import ../rules/flatness { top_between_ends }
 import ../rules/scheme { Scheme }
 import ../village/village { about_to, village_at }
+import ./glass { glass_over }
 import ./striped_bar { extent, is_painted_at }
 
 test "a creeper stays clear while the bar falls past it, lies in front of it and is put back" {
@@ -130,4 +131,25 @@ test "the mangle and the bottle are painted all through their go, clear of the b
 
     village.tick()
   }
+}
+
+test "nothing hides the shrunken postman as he passes the bottle, and the glass follows him" {
+  set_time_limit(120s)
+  var village = about_to(:postman, :tonic, :cleared), ticks_passing = 0
+  while village.contest.attempts.first_where(it => it.run.who == :postman) is some(attempt) {
+    x = attempt.run.from.sign * (village.resident(:postman)?.spot.0 else panic("no postman"))
+    if 120.0 < x < 260.0 {
+      ticks_passing += 1
+      figures = figures_on_the_green(village)
+      for later in figures[(figures.find(attempt.figure) else panic("he isn't painted")) + 1..] {
+        expect not is_drawn_over(later, attempt.figure) and not is_drawn_over(attempt.figure, later)
+      }
+
+      expect glass_over(village)?.size == 1.0
+    }
+
+    village.tick()
+  }
+
+  expect ticks_passing > 25
 }

@@ -6,9 +6,9 @@ import ../crayon/sketch { Sketch }
 import ../village/limbo { ceiling, run_up }
 import ./stunt { Act, Stunt, head_of, unpacked }
 
-// The bottle stands on the near side of the path.
-const bottle_foot: Spot = (-192, -78)
-const bottle_height = 120.0
+// The bottle stands on the near side of the path, far enough down that its lip is below their feet.
+const bottle_foot: Spot = (-192, -110)
+const bottle_height = 102.0
 
 // This is as tall as anyone is once they've shrunk, even at the top of a skip.
 const tallest = 27.0
@@ -52,15 +52,15 @@ pub fn bottle(progress: F64, facing: F64) -> Sketch {
   var sketch = Sketch()
   sketch.shape(:frost, [
     (-33, 0),
-    (-33, 78),
-    (-10, 98),
+    (-33, 72),
+    (-10, 86),
     (-10, bottle_height),
     (10, bottle_height),
-    (10, 98),
-    (33, 78),
+    (10, 86),
+    (33, 72),
     (33, 0),
   ])
-  sketch.box(:teal, -30, 3, 60, mix(76, 12, in_three_jerks(progress, 0.08, 0.28)))
+  sketch.box(:teal, -30, 3, 60, mix(70, 12, in_three_jerks(progress, 0.08, 0.28)))
   sketch.line(:blue, [(-13, bottle_height), (13, bottle_height)], width: 5)
   sketch.box(:white, -33, 22, 66, 43)
   sketch.add(lettered("Drink", 13, [:red]).scaled(facing, 1).moved(0, 46))

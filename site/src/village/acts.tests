@@ -106,3 +106,12 @@ test "the bottle's label reads from left to right, whichever side they come from
   // These are the uprights of its D and its R.
   expect strokes[0].points[0].x < strokes[2].points[0].x
 }
+
+test "once their straw is put away, all of whoever drank the tonic is higher than the bottle" {
+  set_time_limit(3m)
+  run = scheming(each(schemers), :tonic, 85)
+  lip = props_of(Frame { run, progress: 0.5, bar_height: 96 }).bounds().top
+  for (act, attempt) in rehearse(run, each(1, 15)) {
+    if 0.3 < F64(attempt.step) / F64(course) < 0.8 { expect act.sketch.bounds().bottom > lip + 1.4 }
+  }
+}
