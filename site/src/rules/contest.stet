@@ -1,10 +1,12 @@
-// The bar, whoever is going under it, the record, the ribbons and who has a scheme coming. Nothing
-// else can change them.
+// The bar and its icicles, whoever is going under it, the record, the ribbons and who has a scheme
+// coming. Nothing else can change them.
 import ./attempt { Attempt, Run, Side, Verdict, course }
 import ./bar { Notch, fits_beneath, last_notch, touches }
+import ./calendar { Hour, Month }
 import ./cast { Entrant, Sweetheart, Who }
 import ./figure { Figure }
 import ./flatness { Level, sky_high, top_between_ends }
+import ./icicles { Growth, next_growth }
 import ./scheme { History, Scheme }
 
 // The birds take this many ticks to put the bar back.
@@ -29,6 +31,7 @@ pub type Contest {
   // The lowest notch that Grandmother has cleared.
   pub readonly record: Notch = 0,
   pub readonly bar: Bar = :up,
+  pub readonly ice: Growth = 0,
   pub readonly attempts: List<Attempt> = [],
   pub readonly ribbons: List<Ribbon> = [],
   // This many of the ribbons were tied before Grandmother's go at the latest wedding.
@@ -51,6 +54,8 @@ pub type Contest {
   }
   claim @record <= @notch <= @record + 1
   claim 0 <= @old_ribbons <= @ribbons.size
+  // Icicles only hang from a bar that's on its notch.
+  claim @ice == 0 or @bar == :up
   // Everyone is judged against the bar that's drawn, which is never up while they touch it.
   claim every attempt in @attempts { attempt.notch == @notch }
   claim if @bar is not :fallen(_) {
@@ -209,7 +214,11 @@ pub fn Contest.advance(edit self, index: Int, take drawing: Figure) -> Ribbon? {
   }
 
   is_touching = @attempts[index].advance(drawing)
-  if is_touching and @bar is not :fallen(_) { @bar = :fallen(0) }
+  if is_touching and @bar is not :fallen(_) {
+    @bar = :fallen(0)
+    @ice = 0
+  }
+
   if @attempts[index].step < course { return none }
 
   attempt = @attempts.remove(index)
@@ -260,6 +269,12 @@ pub fn Contest.tend_bar(edit self) {
     }
     :lifting(ticks) => @bar = if ticks < lifting_time { :lifting(ticks + 1) } else { :up }
   }
+}
+
+pub fn Contest.tend_icicles(edit self, month: Month, hour: Hour) {
+  claim identical(self, Contest { ..old self, ice: @ice })
+
+  if @bar == :up { @ice = next_growth(@ice, month, hour) }
 }
 
 // After a wedding, the couple leave with the ribbons that decorated it.

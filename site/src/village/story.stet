@@ -100,6 +100,8 @@ pub fn caption(village: Village) -> Text {
   if village.month() == :june { return "Nobody has the heart to take the bar down." }
   if village.hour >= nightfall {
     "Night falls, and the bar stays up."
+  } else if contest.ice > 0 {
+    "Icicles hang from the bar, and still nobody takes it down."
   } else {
     "The bar waits for whoever comes next."
   }

@@ -1,6 +1,6 @@
 import random
 import ../rules/attempt { Verdict }
-import ./village { about_to, finish_go, have_a_go, set_off }
+import ./village { about_to, finish_go, have_a_go, set_off, wait_until }
 
 test "the caption doesn't say that the bar stays up while it lies on the grass" {
   var village = Village(1)
@@ -170,4 +170,15 @@ test "a newlywed's go keeps their name once the next couple have come" {
   ribbon = finish_go(edit village, :first_wed)
   while village.year() < 2 { village.tick() }
   expect outcome(ribbon).starts_with("Wilf ") and name_of(village, :first_wed) != "Wilf"
+}
+
+test "a waiting bar's caption tells of its icicles, but only by day and while they hang" {
+  set_time_limit(120s)
+  var village = Village(1)
+  wait_until(edit village, 6, 550)
+  expect caption(village) == "Icicles hang from the bar, and still nobody takes it down."
+  wait_until(edit village, 6, nightfall)
+  expect caption(village) == "Night falls, and the bar stays up." and village.contest.ice > 0
+  wait_until(edit village, 10, 170)
+  expect caption(village) == "The bar waits for whoever comes next."
 }

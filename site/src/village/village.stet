@@ -167,6 +167,7 @@ pub fn Village.tick(edit self) {
   @contest.tend_bar()
   @keep_time()
   @start_next_go()
+  @contest.tend_icicles(@month(), @hour)
   @advance_attempts()
   for index in 0..@residents.size { @walk(index) }
   @see_off_visitors()
