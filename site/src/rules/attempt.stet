@@ -3,6 +3,7 @@ import ./bar { Notch, fits_beneath, height, pressed_under, touches, what_fits_do
 import ./cast { Entrant, Sweetheart, Who }
 import ./figure { Figure }
 import ./flatness { Level, is_only_pressed, pressed_below, sky_high, stays_below, top_between_ends }
+import ./icicles { Growth, brushes, longest, pressed_under_ice }
 import ./scheme { Scheme }
 
 // The way from one side of the bar to the other has this many steps.
@@ -74,29 +75,33 @@ pub fn Attempt.rush(edit self) {
   @run.pace = :brisk
 }
 
-// Takes the next stride, looking like `drawing`. Returns whether that touches the bar.
-pub fn Attempt.advance(edit self, take drawing: Figure) -> Bool {
-  claim result == touches(@figure, @notch)
+// Takes the next stride, looking like `drawing`. Returns whether that touches the bar, of which
+// its icicles are a part.
+pub fn Attempt.advance(edit self, take drawing: Figure, ice: Growth = 0) -> Bool {
+  claim result == (touches(@figure, @notch) or brushes(@figure, @notch, ice))
   claim @run == old @run and @notch == old @notch and @step == old @next_step()
   claim if @run.who != :grandmother { @figure == old drawing }
   claim @top == max(old @top, top_between_ends(@figure)) and @to_beat == old @to_beat
 
   // Grandmother never gets under by vanishing, stepping aside or sinking further than she has to.
-  claim is_only_pressed(@figure, old drawing, min(@to_beat, height(@notch)))
+  claim is_only_pressed(@figure, old drawing, min(@to_beat, height(@notch) - longest(@notch, ice)))
 
   // It stays clear for just as long as every frame fits, and only a touch is ever a knock.
-  claim (@verdict == :cleared) == (old @verdict == :cleared and fits_beneath(@figure, @notch))
+  claim (@verdict == :cleared)
+    == (old @verdict == :cleared
+      and fits_beneath(@figure, @notch)
+      and not brushes(@figure, @notch, ice))
   claim (@verdict == :knocked) == (old @verdict == :knocked or result)
 
   figure = if @run.who == :grandmother {
-    pressed_under(pressed_below(drawing, @to_beat), @notch)
+    pressed_under_ice(pressed_under(pressed_below(drawing, @to_beat), @notch), @notch, ice)
   } else {
     drawing
   }
 
   proof what_fits_does_not_touch(figure, @notch)
   fits = fits_beneath(figure, @notch)
-  is_touching = not fits and touches(figure, @notch)
+  is_touching = (not fits and touches(figure, @notch)) or brushes(figure, @notch, ice)
 
   @step = @next_step()
   @top = max(@top, top_between_ends(figure))
@@ -111,7 +116,7 @@ pub fn Attempt.advance(edit self, take drawing: Figure) -> Bool {
 }
 
 // A claim can't call a method that edits, so this gives the attempt as `advance` would leave it.
-pub fn Attempt.advanced(take self, drawing: Figure) -> Attempt {
-  _ = @advance(drawing)
+pub fn Attempt.advanced(take self, drawing: Figure, ice: Growth) -> Attempt {
+  _ = @advance(drawing, ice: ice)
   self
 }

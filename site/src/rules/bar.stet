@@ -40,7 +40,7 @@ fn on_or_over_bar(notch: Notch, radius: Radius) -> Zone {
   Zone { ..on_bar(notch, radius), top: farthest + radius }
 }
 
-fn enters(mark: Mark, zone: Zone) -> Bool {
+pub fn enters(mark: Mark, zone: Zone) -> Bool {
   claim result
     == any i in 0..mark.points.size { zone.is_crossed(mark.points[i], mark.point_after(i)) }
 

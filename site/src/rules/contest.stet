@@ -6,7 +6,7 @@ import ./calendar { Hour, Month }
 import ./cast { Entrant, Sweetheart, Who }
 import ./figure { Figure }
 import ./flatness { Level, sky_high, top_between_ends }
-import ./icicles { Growth, next_growth }
+import ./icicles { Growth, brushes, next_growth }
 import ./scheme { History, Scheme }
 
 // The birds take this many ticks to put the bar back.
@@ -56,6 +56,8 @@ pub type Contest {
   claim 0 <= @old_ribbons <= @ribbons.size
   // Icicles only hang from a bar that's on its notch.
   claim @ice == 0 or @bar == :up
+  // Nobody is ever shown touching an icicle that stays where it is.
+  claim every attempt in @attempts { not brushes(attempt.figure, @notch, @ice) }
   // Everyone is judged against the bar that's drawn, which is never up while they touch it.
   claim every attempt in @attempts { attempt.notch == @notch }
   claim if @bar is not :fallen(_) {
@@ -165,7 +167,7 @@ pub fn Contest.advance(edit self, index: Int, take drawing: Figure) -> Ribbon? {
 
   // Only this attempt changes, and only by being judged on this drawing.
   claim if result is none {
-    @attempts[index] == (old @attempts[index]).advanced(old drawing)
+    @attempts[index] == (old @attempts[index]).advanced(old drawing, old @ice)
   }
 
   claim every i, other in old @attempts {
@@ -180,17 +182,18 @@ pub fn Contest.advance(edit self, index: Int, take drawing: Figure) -> Ribbon? {
 
   // A challenger's ribbon tells the truth, and it takes a touch to bring the bar down.
   spec before = old @attempts[index]
+  spec is_on_ice = brushes(old drawing, old @notch, old @ice)
   claim if result is some(ribbon) and ribbon.who != :grandmother {
     (ribbon.verdict == :cleared)
-        == (before.verdict == :cleared and fits_beneath(old drawing, @notch))
+        == (before.verdict == :cleared and fits_beneath(old drawing, @notch) and not is_on_ice)
       and (ribbon.verdict == :knocked)
-        == (before.verdict == :knocked or touches(old drawing, @notch))
+        == (before.verdict == :knocked or touches(old drawing, @notch) or is_on_ice)
   }
 
-  claim if before.run.who != :grandmother and touches(old drawing, @notch) {
+  claim if before.run.who != :grandmother and (touches(old drawing, @notch) or is_on_ice) {
     @bar is :fallen(_)
   } else {
-    @bar == old @bar
+    @bar == old @bar and @ice == old @ice
   }
 
   claim if result is some(ribbon) and ribbon.who != :grandmother and ribbon.verdict == :cleared {
@@ -213,7 +216,7 @@ pub fn Contest.advance(edit self, index: Int, take drawing: Figure) -> Ribbon? {
       }
   }
 
-  is_touching = @attempts[index].advance(drawing)
+  is_touching = @attempts[index].advance(drawing, ice: @ice)
   if is_touching and @bar is not :fallen(_) {
     @bar = :fallen(0)
     @ice = 0
@@ -271,10 +274,14 @@ pub fn Contest.tend_bar(edit self) {
   }
 }
 
+// An icicle never grows into anyone. It waits for them to move.
 pub fn Contest.tend_icicles(edit self, month: Month, hour: Hour) {
   claim identical(self, Contest { ..old self, ice: @ice })
 
-  if @bar == :up { @ice = next_growth(@ice, month, hour) }
+  if @bar != :up { return }
+  next = next_growth(@ice, month, hour)
+  if next > @ice and @attempts.any(attempt => brushes(attempt.figure, @notch, next)) { return }
+  @ice = next
 }
 
 // After a wedding, the couple leave with the ribbons that decorated it.

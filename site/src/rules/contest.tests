@@ -1,4 +1,6 @@
 import ./bar { stick }
+import ./figure { Coordinate }
+import ./icicles { full_grown }
 
 fn go_through(edit contest: Contest, drawing: Figure) -> Ribbon {
   loop {
@@ -93,4 +95,36 @@ test "they take the old ribbons even when the bar can go no lower" {
   ribbon = go_through(edit contest, stick(140_000))
   contest.give_away_old_ribbons()
   expect contest.notch == last_notch and contest.ribbons == [ribbon]
+}
+
+fn in_midwinter() -> Contest {
+  var contest = after_first_wedding()
+  for hour in 0..full_grown { contest.tend_icicles(:january, hour) }
+  contest
+}
+
+test "touching an icicle knocks the bar off, and going beneath its tip clears" {
+  var contest = in_midwinter()
+  contest.begin(Run { who: :dog })
+  expect go_through(edit contest, stick(70_999)).verdict == :cleared and contest.ice == full_grown
+  contest.begin(Run { who: :postman })
+  expect go_through(edit contest, stick(71_000)).verdict == :knocked
+  expect contest.bar == :fallen(0) and contest.ice == 0
+}
+
+test "Grandmother is pressed beneath the icicles, and leaves them hanging" {
+  var contest = in_midwinter()
+  contest.begin(Run { who: :grandmother })
+  _ = contest.advance(0, stick(140_000))
+  expect contest.attempts[0].figure == stick(70_999) and contest.ice == full_grown
+}
+
+test "an icicle waits for someone who is in its way, and then grows on" {
+  var contest = after_first_wedding()
+  contest.begin(Run { who: :snowman, pace: :creeping })
+  for (top, growth) in [(83_000, 122), (9_000, full_grown)] {
+    _ = contest.advance(0, stick(Coordinate(top)))
+    for hour in 0..full_grown { contest.tend_icicles(:january, hour) }
+    expect (contest.ice, contest.bar) == (growth, :up)
+  }
 }

@@ -1,6 +1,8 @@
-// The icicles on the bar: when they grow, and where they hang.
-import ./bar { Notch, height }
+// The icicles on the bar: when they grow, where they hang, and what it means to brush one.
+import ./bar { Notch, enters, fits_beneath, height }
 import ./calendar { Hour, Month, day_length, noon }
+import ./figure { Figure, Mark, Radius }
+import ./flatness { Level, ironed, is_only_pressed, stays_below }
 import ./zone { Zone }
 
 pub const full_grown = day_length / 3
@@ -55,4 +57,34 @@ fn Icicle.box(self, notch: Notch, growth: Growth) -> Zone {
     bottom: height(notch) - length,
     top: height(notch),
   }
+}
+
+// A shape can't color in an icicle without crossing it or touching the bar, so only strokes matter.
+pub fn brushes(figure: Figure, notch: Notch, growth: Growth) -> Bool {
+  figure.marks.any(mark => mark_brushes(mark, notch, growth))
+}
+
+fn mark_brushes(mark: Mark, notch: Notch, growth: Growth) -> Bool {
+  growth > 0 and row.any(icicle => enters(mark, widened(icicle.box(notch, growth), mark.radius)))
+}
+
+// A crayon of this radius leaves wax in the box if its middle comes in here.
+fn widened(box: Zone, radius: Radius) -> Zone {
+  Zone {
+    left: box.left - radius,
+    right: box.right + radius,
+    bottom: box.bottom - radius,
+    top: box.top + radius,
+  }
+}
+
+// Any mark of Grandmother's that would brush an icicle is ironed down below the longest.
+pub fn pressed_under_ice(take figure: Figure, notch: Notch, growth: Growth) -> Figure {
+  if not brushes(figure, notch, growth) { return figure }
+  Figure { marks: figure.marks.map(mark => pressed_mark(mark, notch, growth)) }
+}
+
+fn pressed_mark(mark: Mark, notch: Notch, growth: Growth) -> Mark {
+  if not mark_brushes(mark, notch, growth) { return mark }
+  ironed(mark, height(notch) - longest(notch, growth))
 }

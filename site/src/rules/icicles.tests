@@ -1,4 +1,4 @@
-import ./bar { half_length, last_notch }
+import ./bar { half_length, last_notch, stick }
 
 fn lengths(notch: Notch, growth: Growth) -> List<Int> {
   icicles(notch, growth).map(it => it.top - it.bottom)
@@ -31,4 +31,9 @@ test "however long they are as March dawns, they shorten on each tick and are go
   }
 
   expect growth == 0
+}
+
+test "a stick brushes the longest icicle as soon as its wax reaches the tip" {
+  expect brushes(stick(71_000), 1, full_grown) and not brushes(stick(70_999), 1, full_grown)
+  expect not brushes(stick(71_000), 1, full_grown - 1) and not brushes(stick(96_000), 1, 0)
 }

@@ -18,7 +18,7 @@ pub fn act(stunt: Stunt) -> Act {
     + 210.0 * winding(stunt.progress)
     + 385.0 * stunt.during(0.42, 0.9)
 
-  flat = thickness(stunt.bar_height) * F64(stunt.aim()) / 100.0
+  flat = thickness(stunt.headroom) * F64(stunt.aim()) / 100.0
   lying = stunt.during(0.02, 0.11) * stunt.during(pops_at + 0.12, pops_at + 0.03)
   schemer = stunt.lying(if pop > 0.0 { :glad } else { :straining }, lying)
   squash = mix(flat / schemer.bounds().top, 1, max(pop, stunt.during(0.1, 0.06)))

@@ -13,6 +13,8 @@ pub data Stunt {
   run: Run,
   progress: F64,
   bar_height: F64,
+  // This is what's left of that beneath any icicles.
+  headroom: F64,
   shock: F64,
   at_rest: Pose,
   couple: (Sweetheart, Sweetheart),
@@ -55,7 +57,7 @@ pub fn Stunt.lying(self, mood: Mood, amount: F64) -> Sketch {
 
 // Squashes a sketch toward the height that they're aiming for.
 pub fn Stunt.ducked(self, take sketch: Sketch, amount: F64) -> Sketch {
-  squash = mix(1, min(ceiling(@aim(), @bar_height) / sketch.bounds().top, 1.0), amount)
+  squash = mix(1, min(ceiling(@aim(), @headroom) / sketch.bounds().top, 1.0), amount)
   sketch.scaled(1, squash)
 }
 

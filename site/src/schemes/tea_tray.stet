@@ -18,12 +18,12 @@ pub fn act(stunt: Stunt) -> Act {
   size = unpacked(stunt.progress)
 
   schemer = stunt.schemer(if speed > 0.0 { :straining } else { :glad }, lean: duck)
-  var sketch = tray(speed).scaled(size, size * min(stunt.bar_height / 20.0, 1.0))
+  var sketch = tray(speed).scaled(size, size * min(stunt.headroom / 20.0, 1.0))
   sketch.add(stunt.ducked(schemer, stunt.during(0.2, 0.3) * stunt.during(0.72, 0.62)))
 
   // With bad luck they hit a bump, right under the bar.
   bump = stunt.mishap() * (pi * ramp(x, -70, 190)).sin()
-  china = size * min((ceiling(stunt.aim(), stunt.bar_height) - near_side) / teapot_height, 1.0)
+  china = size * min((ceiling(stunt.aim(), stunt.headroom) - near_side) / teapot_height, 1.0)
   away_from_face = if head_of(schemer).spot.0 > 0.0 { -1.0 } else { 1.0 }
   sketch.add(
     teapot()

@@ -22,7 +22,7 @@ pub fn act(stunt: Stunt) -> Act {
 
   // With bad luck, the first hiccup comes early.
   hiccup = stunt.mishap() * (pi * ramp(x, -35, 55)).sin()
-  room = min(ceiling(stunt.aim(), stunt.bar_height), tallest)
+  room = min(ceiling(stunt.aim(), stunt.headroom), tallest)
   size = mix(1, 0.85 * room / schemer.bounds().top, shrunk * (1.0 - hiccup))
   y = 0.15 * room * (14.0 * pi * scamper).sin().abs() + 85.0 * hiccup
   var sketch = schemer.scaled(size.pow(0.8), size).moved(x, y)

@@ -13,14 +13,14 @@ import ../schemes/tonic
 import ./limbo { Frame }
 
 pub fn act_of(frame: Frame, at_rest: Pose, couple: (Sweetheart, Sweetheart)) -> Act {
-  Frame { run, progress, bar_height, shock } = frame
+  Frame { run, progress, bar_height, shock, .. } = frame
   scheme = run.scheme else {
     pose = frame.pose(at_rest)
     sketch = frame.staged(portrait(run.who, pose, couple), pose.ripeness)
     return Act { sketch, spot: frame.spot(), is_spilling: pose.lean > 0.9 }
   }
 
-  stunt = Stunt { run, progress, bar_height, shock, at_rest, couple }
+  stunt = Stunt { run, progress, bar_height, headroom: frame.headroom(), shock, at_rest, couple }
   Act { sketch, spot, is_spilling } = match scheme {
     :mangle => mangle.act(stunt)
     :disguise => disguise.act(stunt)

@@ -3,6 +3,7 @@ import ../rules/attempt { Attempt, Run, Side, Verdict, course }
 import ../rules/bar { Notch, fits_beneath, touches }
 import ../rules/cast { Who }
 import ../rules/figure { Figure }
+import ../rules/icicles { Growth, full_grown }
 import ../rules/scheme { Scheme }
 import ./limbo { next_frame }
 import ./places { starting_mark }
@@ -14,12 +15,12 @@ fn scheming(who: Who, scheme: Scheme, aim: u8, from: Side = :left) -> Run {
 }
 
 // Each frame of a go, as it was acted and as it was judged.
-fn rehearse(run: Run, notch: Notch) -> List<(Act, Attempt)> {
+fn rehearse(run: Run, notch: Notch, ice: Growth = 0) -> List<(Act, Attempt)> {
   var attempt = Attempt(run, notch), frames = List<(Act, Attempt)>(), since_knock = 0.0
   while attempt.step < course {
-    frame = next_frame(attempt, ramp(since_knock, 0, 22))
+    frame = next_frame(attempt, ramp(since_knock, 0, 22), ice: ice)
     act = act_of(frame, Pose { seconds: F64(frames.size) / 30.0 }, (:ada, :wilf))
-    _ = attempt.advance(act.sketch.inked(version: frames.size / 6 % 3))
+    _ = attempt.advance(act.sketch.inked(version: frames.size / 6 % 3), ice: ice)
     if attempt.verdict == :knocked { since_knock += 1.0 }
     frames.push((act, attempt))
   }
@@ -27,8 +28,8 @@ fn rehearse(run: Run, notch: Notch) -> List<(Act, Attempt)> {
   frames
 }
 
-fn ending(run: Run, notch: Notch) -> Attempt {
-  (rehearse(run, notch).last() else panic("the go had no frames")).1
+fn ending(run: Run, notch: Notch, ice: Growth = 0) -> Attempt {
+  (rehearse(run, notch, ice: ice).last() else panic("the go had no frames")).1
 }
 
 test "everyone's springs go over with good luck, and crash with bad" {
@@ -114,4 +115,23 @@ test "once their straw is put away, all of whoever drank the tonic is higher tha
   for (act, attempt) in rehearse(run, each(1, 15)) {
     if 0.3 < F64(attempt.step) / F64(course) < 0.8 { expect act.sketch.bounds().bottom > lip + 1.4 }
   }
+}
+
+test "under full-grown icicles, good luck still gets everyone across, and bad luck still knocks" {
+  set_time_limit(5m)
+  (scheme, notch) = (each(Scheme.all), Notch(each(1, 15)))
+  lucky: Verdict = if scheme == :springs { :went_over } else { :cleared }
+  for who in schemers {
+    for (aim, verdict) in [(u8(94), lucky), (u8(115), Verdict.knocked)] {
+      expect (who, ending(scheming(who, scheme, aim), notch, ice: full_grown).verdict)
+        == (who, verdict)
+    }
+  }
+}
+
+test "anyone who keeps their nerve ducks below the tips of the icicles" {
+  set_time_limit(3m)
+  (who, (notch, tips)) = (each(schemers + [Who.grandmother]), each((1, 72_000), (15, 16_865)))
+  attempt = ending(Run { who, aim: 94 }, Notch(notch), ice: full_grown)
+  expect attempt.verdict == :cleared and attempt.top < tips
 }

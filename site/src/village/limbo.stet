@@ -5,6 +5,7 @@ import ../crayon/sketch { Sketch, in_cm }
 import ../rules/attempt { Attempt, Run, course }
 import ../rules/bar
 import ../rules/cast { Who }
+import ../rules/icicles { Growth, longest }
 
 // A run starts this far from the middle of the bar, and ends as far beyond it.
 pub const run_up = 280.0
@@ -13,16 +14,20 @@ pub const run_up = 280.0
 const allowance = 2.0
 
 // One moment of a run. `progress` goes from 0 to 1, and so does `shock` once they've hit the bar.
-pub data Frame { run: Run, progress: F64, bar_height: F64, shock: F64 = 0.0 }
+// They allow for icicles that are `ice_length` long.
+pub data Frame { run: Run, progress: F64, bar_height: F64, shock: F64 = 0.0, ice_length: F64 = 0.0 }
 
-pub fn next_frame(attempt: Attempt, shock: F64) -> Frame {
+pub fn next_frame(attempt: Attempt, shock: F64, ice: Growth = 0) -> Frame {
   Frame {
     run: attempt.run,
     progress: F64(attempt.next_step()) / F64(course),
     bar_height: in_cm(bar.height(attempt.notch)),
     shock: if attempt.verdict == :knocked { shock } else { 0.0 },
+    ice_length: in_cm(longest(attempt.notch, ice)),
   }
 }
+
+pub fn Frame.headroom(self) -> F64 { @bar_height - @ice_length }
 
 pub fn is_a_creeper(who: Who) -> Bool { who is :sunflowers | :snowman }
 
@@ -76,7 +81,8 @@ pub fn Frame.staged(self, take portrait: Sketch, ripeness: F64) -> Sketch {
   facing = -@run.from.sign
   if @is_a_leap() { return portrait.scaled(facing, 1).moved(x, y) }
 
-  room = ceiling(@run.aim, @bar_height, floor: y)
+  // Whoever loses their nerve forgets the icicles too.
+  room = ceiling(@run.aim, if @run.is_steady { @headroom() } else { @bar_height }, floor: y)
   softness = if @run.who == :snowman { ramp(ripeness, 0.1, 0.34) } else { 1.0 }
   squash = mix(1, min(room / portrait.bounds().top, 1.0), @duck() * softness)
   portrait.scaled(facing, squash).moved(x, y)

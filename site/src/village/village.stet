@@ -11,6 +11,7 @@ import ../rules/calendar {
 }
 import ../rules/cast { Entrant, Sweetheart, Who }
 import ../rules/contest { Contest, Ribbon }
+import ../rules/icicles { most_growth }
 import ./acts { act_of }
 import ./limbo { next_frame }
 import ./line { Line }
@@ -365,7 +366,9 @@ fn Village.advance_attempt(edit self, index: Int) {
   }
 
   shock = if @contest.bar is :fallen(ticks) { ramp(F64(ticks), 0, 22) } else { 0.0 }
-  frame = next_frame(@contest.attempts[index], shock)
+
+  // They duck for the longest icicles that there could be, so nobody bobs up as the bar falls.
+  frame = next_frame(@contest.attempts[index], shock, ice: most_growth(@month(), @hour))
   who = frame.run.who
   at = @residents.find_where(it => it.who == who) else panic("a stranger is at the bar")
 
@@ -382,7 +385,7 @@ fn Village.advance_attempt(edit self, index: Int) {
   runner.spot = act.spot
   @residents[at] = runner
   if act.is_spilling {
-    @litter.shake(who, (runner.spot.0, 0.55 * top), frame.bar_height, @ticks)
+    @litter.shake(who, (runner.spot.0, 0.55 * top), frame.headroom(), @ticks)
   }
 
   if @contest.advance(index, act.sketch.inked(version: @version())) is some(ribbon) {

@@ -2,7 +2,7 @@ import ../rules/attempt { Verdict }
 import ../rules/bar { Notch, last_notch }
 import ../rules/contest { contest_at }
 import ../rules/figure { Figure }
-import ../rules/icicles { longest }
+import ../rules/icicles { brushes, longest, next_growth }
 import ../rules/scheme { Scheme }
 
 // A finished attempt. `top` is the highest that any of its wax came between the bar's ends.
@@ -50,7 +50,7 @@ fn watch(edit village: Village, until: Int, taps: [Tap] = []) -> List<Go> {
     before = village.contest.attempts.map(attempt => attempt.run)
     earlier = village.contest
     village.tick()
-    expect_only_a_touch_drops_the_bar(earlier, village.contest)
+    expect_only_a_touch_drops_the_bar(earlier, village)
     expect_bystanders_keep_away(village)
     for attempt in village.contest.attempts {
       who = attempt.run.who
@@ -78,9 +78,12 @@ fn watch(edit village: Village, until: Int, taps: [Tap] = []) -> List<Go> {
   goes
 }
 
-fn expect_only_a_touch_drops_the_bar(earlier: Contest, now: Contest) {
+fn expect_only_a_touch_drops_the_bar(earlier: Contest, village: Village) {
   if earlier.bar is :fallen(_) { return }
-  expect (now.bar is :fallen(_)) == now.attempts.any(it => bar.touches(it.figure, now.notch))
+  (now, ice) = (village.contest, next_growth(earlier.ice, village.month(), village.hour))
+  expect (now.bar is :fallen(_)) == now.attempts.any(it => {
+    bar.touches(it.figure, now.notch) or (earlier.bar == :up and brushes(it.figure, now.notch, ice))
+  })
 }
 
 fn expect_bystanders_keep_away(village: Village) {
