@@ -283,3 +283,37 @@ test "on a phone, the second wedding's rosette is painted on a post" {
   expect shows_rosette(tab)
   expect 0.0 < tab.bounding_box(css("canvas")).x + on_canvas(tab, 67, 146).0 < 390.0
 }
+
+// Counts the icicles that cross this height, by their dark edges.
+fn icicles_at(tab: BrowserTab, y: F64) -> Int {
+  [-52.0, -36.0, -20.0, -2.0, 14.0, 33.0, 51.0].count(x => {
+    colors = List.filled_by(9, i => color_on_green(tab, x + 1.2 * F64(i - 4), y))
+    lightest = colors.map(color => color.g).max() else 0
+    colors.any(color => color.b > color.r + 20 and color.g < 125 and color.g < lightest - 30)
+  })
+}
+
+test "on a phone, icicles show by day and by night in December, and Pause stops them growing" {
+  set_time_limit(10m)
+  tab = open_village()
+  tab.resize(390, 800)
+  tab.click("Hurry the year")
+  wait_for(tab, "#date", "December, year 1")
+  tab.click("Hurry the year")
+  wait(2s)
+  tab.click("Pause")
+  wait(20s)
+  expect icicles_at(tab, 94) >= 5 and icicles_at(tab, 80) == 0
+
+  tab.click("Play")
+  wait_for(tab, "#last-go", "Fir tree got under")
+  expect words(tab, ".caption") == "Icicles hang from the bar, and still nobody takes it down."
+  expect icicles_at(tab, 89) == 7 and 0 < icicles_at(tab, 77) < 5 and icicles_at(tab, 69) == 0
+
+  wait_for(tab, ".caption", "Night falls, and the bar stays up.")
+  wait(2s)
+  expect icicles_at(tab, 89) >= 5 and icicles_at(tab, 69) == 0
+  expect words(tab, "#record") == "Record: Grandmother, 96 cm" and shows_bar_at(tab, 96)
+  left = tab.bounding_box(css("canvas")).x
+  expect 0.0 < left + on_canvas(tab, -60, 96).0 and left + on_canvas(tab, 60, 96).0 < 390.0
+}

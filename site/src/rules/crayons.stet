@@ -21,6 +21,7 @@ pub table Crayon | color: Literal | edge: Literal {
   pine           | "#2f8455"      | "#17503a"
   teal           | "#2bb3ab"      | "#146f72"
   frost          | "#d3e6f5"      | "#8fb0d3"
+  ice            | "#c9f2ff"      | "#1c3d8a"
   sky            | "#86c8f2"      | "#3f86c4"
   blue           | "#3673d6"      | "#1c3d8a"
   navy           | "#2b3c80"      | "#171f4d"

@@ -6,6 +6,7 @@ import ../village/acts { props_of }
 import ../village/limbo { next_frame }
 import ../village/village { Village }
 import ./crowd { far_side, near_side, standing }
+import ./ice { painted_icicles }
 import ./posts
 import ./ribbons
 import ./signs
@@ -26,6 +27,7 @@ pub fn figures_on_the_green(village: Village) -> List<Figure> {
   figures.append(props(village))
   figures.push(village.litter.sketch(village.ticks).inked())
   figures.push(posts.near_post(village.contest).inked(version: village.version()))
+  figures.push(painted_icicles(village.contest))
   figures.push(painted_bar(village.contest))
   figures.append(in_front_of_the_bar(village))
   figures

@@ -1,5 +1,6 @@
 import random
 import ../rules/bar { fits_beneath, height, touches }
+import ../rules/cast { Who }
 import ../rules/fill { covers }
 import ../rules/flatness { top_between_ends }
 import ../rules/scheme { Scheme }
@@ -152,4 +153,26 @@ test "nothing hides the shrunken postman as he passes the bottle, and the glass 
   }
 
   expect ticks_passing > 25
+}
+
+// This goes by the paint alone, and knows nothing of the judge's boxes.
+test "whoever is tapped, nobody is painted against an icicle, and the icicles are always painted" {
+  set_time_limit(5m)
+  notch = each(1, 2, 6, 15, 9_999)
+  var dice = random.new(notch), village = village_at(notch, notch), ticks_beneath = 0
+  while village.day < 10 {
+    if dice.chance(0.005) { village.send(Who.all[dice.below(Who.all.size)]) }
+    village.tick()
+    ice = painted_icicles(village.contest)
+    if ice.marks.is_empty() { continue }
+    if village.ticks % 20 == 0 { expect figures_on_the_green(village).has(ice) }
+    letters = village.litter.sketch(village.ticks).inked()
+    expect notch > 15 or not is_drawn_over(letters, ice)
+    for attempt in village.contest.attempts {
+      if top_between_ends(attempt.figure) > 0 { ticks_beneath += 1 }
+      expect not is_drawn_over(ice, attempt.figure) and not is_drawn_over(attempt.figure, ice)
+    }
+  }
+
+  expect ticks_beneath > 100
 }
