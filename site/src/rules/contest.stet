@@ -32,6 +32,8 @@ pub type Contest {
   pub readonly record: Notch = 0,
   pub readonly bar: Bar = :up,
   pub readonly ice: Growth = 0,
+  // This is how far the icicles had grown when the bar last fell.
+  pub readonly shattered: Growth = 0,
   pub readonly attempts: List<Attempt> = [],
   pub readonly ribbons: List<Ribbon> = [],
   // This many of the ribbons were tied before Grandmother's go at the latest wedding.
@@ -219,7 +221,7 @@ pub fn Contest.advance(edit self, index: Int, take drawing: Figure) -> Ribbon? {
   is_touching = @attempts[index].advance(drawing, ice: @ice)
   if is_touching and @bar is not :fallen(_) {
     @bar = :fallen(0)
-    @ice = 0
+    @shattered = replace(edit @ice, 0)
   }
 
   if @attempts[index].step < course { return none }

@@ -6,7 +6,7 @@ import ../village/acts { props_of }
 import ../village/limbo { next_frame }
 import ../village/village { Village }
 import ./crowd { far_side, near_side, standing }
-import ./ice { painted_icicles }
+import ./ice { drips, painted_icicles, shards }
 import ./posts
 import ./ribbons
 import ./signs
@@ -39,6 +39,7 @@ fn behind_the_path(village: Village) -> List<Figure> {
   var figures: List<Figure> = [strings.inked(version: village.version())]
   figures.append(far_side(village).map(it => standing(village, it)))
   figures.push(posts.far_post(village.contest).inked(version: village.version()))
+  figures.push(drips(village).inked(wobble: 0.3))
   figures
 }
 
@@ -53,6 +54,7 @@ fn in_front_of_the_bar(village: Village) -> List<Figure> {
   (seconds, version) = (village.seconds(), village.version())
   var figures: List<Figure> = [
     ribbons.on_posts(contest.ribbons, seconds, wind(village.weather())).inked(version: version),
+    shards(contest).inked(version: version),
     posts.birds(contest, seconds).inked(version: version),
   ]
 

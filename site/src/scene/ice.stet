@@ -1,9 +1,17 @@
-// The icicles as they're painted. Like the bar, they're in the judge's own units, with no wobble.
+// The icicles as they're painted, and what falls from them.
+import ../crayon/curves { jitter, mix, ramp }
+import ../crayon/sketch { Sketch, in_cm }
 import ../rules/contest { Contest }
 import ../rules/figure { Figure, Mark, Point }
 import ../rules/icicles { icicles }
 import ../rules/zone { Zone }
+import ../village/village { Village }
 
+// These are in ticks.
+const scattering_time = 20
+const dripping_time = 28
+
+// Like the bar, they're drawn in the judge's own units, without any wobble.
 pub fn painted_icicles(contest: Contest) -> Figure {
   Figure { marks: icicles(contest.notch, contest.ice).map(spike) }
 }
@@ -23,4 +31,48 @@ fn spike(box: Zone) -> Mark {
   ]
 
   Mark { points, radius, crayon: :ice, style: :shape }
+}
+
+// Each icicle breaks in three as the bar falls, and the pieces are flung out and down to the snow.
+pub fn shards(contest: Contest) -> Sketch {
+  var sketch = Sketch()
+  :fallen(ticks) = contest.bar else return sketch
+  if ticks >= scattering_time { return sketch }
+  flight = F64(ticks) / F64(scattering_time)
+  for i, box in icicles(contest.notch, contest.shattered) {
+    size = 0.2 * in_cm(box.right - box.left).sqrt() * ramp(flight, 1.1, 0.7)
+    for piece in 0..3 {
+      x = in_cm(box.left + box.right) / 2.0
+      y = mix(in_cm(box.top), in_cm(box.bottom), 0.2 + 0.3 * F64(piece))
+      (fling, toss) = (0.7 * x + 45.0 * jitter(i, piece), 60.0 + 50.0 * jitter(i, piece + 3))
+      var shard = Sketch()
+      shard.shape(:ice, [(-6, 7), (6, 4), (0, -11)])
+      sketch.add(
+        shard.scaled(size, size)
+          .turned(9.0 * flight * jitter(i, piece + 6))
+          .moved(x + fling * flight, mix(y + toss * flight, -20, flight * flight))
+      )
+    }
+  }
+
+  sketch
+}
+
+// In the thaw a drop swells beneath each tip, and then falls to the path.
+pub fn drips(village: Village) -> Sketch {
+  var sketch = Sketch()
+  if village.month() != :march { return sketch }
+  for i, box in icicles(village.contest.notch, village.contest.ice) {
+    age = F64((village.ticks + 11 * i) % dripping_time) / F64(dripping_time)
+    size = mix(0.4, 1, ramp(age, 0, 0.4))
+    fall = (max(age - 0.4, 0.0) / 0.6).powi(2)
+    var drop = Sketch()
+    drop.blob(:sky, [(0, -2), (3, -8), (0, -11), (-3, -8)])
+    sketch.add(
+      drop.scaled(size, size)
+        .moved(in_cm(box.left + box.right) / 2.0, mix(in_cm(box.bottom) - 1.0, -5, fall))
+    )
+  }
+
+  sketch
 }
