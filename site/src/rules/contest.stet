@@ -6,7 +6,9 @@ import ./calendar { Hour, Month }
 import ./cast { Entrant, Sweetheart, Who }
 import ./figure { Figure }
 import ./flatness { Level, sky_high, top_between_ends }
-import ./icicles { Growth, brushes, next_growth }
+import ./icicles {
+  Growth, brushes, full_grown, is_icy, longer_icicles_are_brushed_too, next_growth,
+}
 import ./scheme { History, Scheme }
 
 // The birds take this many ticks to put the bar back.
@@ -80,7 +82,7 @@ pub fn Contest.new() -> Contest {
     not result.history_of(entrant).has_failed and result.history_of(entrant).round.is_empty()
   }
 
-  claim result.bar == :up and result.record == 0 and result.ribbons.is_empty()
+  claim result.bar == :up and result.ice == 0 and result.record == 0 and result.ribbons.is_empty()
 
   Contest {}
 }
@@ -279,10 +281,27 @@ pub fn Contest.tend_bar(edit self) {
 // An icicle never grows into anyone. It waits for them to move.
 pub fn Contest.tend_icicles(edit self, month: Month, hour: Hour) {
   claim identical(self, Contest { ..old self, ice: @ice })
+  claim @ice == 0 or is_icy(month, hour)
+  claim if month is :december | :january | :february {
+    old @ice <= @ice <= old @ice + 1
+  } else {
+    @ice < old @ice or @ice == 0
+  }
+
+  claim if month is :december | :january | :february and @bar == :up and old @ice < full_grown {
+    @ice == old @ice + 1
+      or any attempt in @attempts { brushes(attempt.figure, @notch, old @ice + 1) }
+  }
 
   if @bar != :up { return }
   next = next_growth(@ice, month, hour)
   if next > @ice and @attempts.any(attempt => brushes(attempt.figure, @notch, next)) { return }
+  prove every attempt in @attempts { not brushes(attempt.figure, @notch, next) } by {
+    if next <= @ice {
+      longer_icicles_are_brushed_too(attempt.figure, @notch, next, @ice)
+    }
+  }
+
   @ice = next
 }
 

@@ -22,6 +22,8 @@ pub fn figures_on_the_green(village: Village) -> List<Figure> {
     }
   }
 
+  claim result.has(painted_icicles(village.contest))
+
   var figures = behind_the_path(village)
   figures.append(village.contest.attempts.map(attempt => attempt.figure))
   figures.append(props(village))

@@ -13,7 +13,19 @@ const dripping_time = 28
 
 // Like the bar, they're drawn in the judge's own units, without any wobble.
 pub fn painted_icicles(contest: Contest) -> Figure {
+  spec boxes = icicles(contest.notch, contest.ice)
+  claim result.marks.size == boxes.size
+  claim every i, box in boxes { hangs_in(result.marks[i], box) }
+
   Figure { marks: icicles(contest.notch, contest.ice).map(spike) }
+}
+
+// None of its wax strays outside the box, and its tip reaches the bottom.
+spec fn hangs_in(mark: Mark, box: Zone) -> Bool {
+  (every point in mark.points {
+    box.left + mark.radius <= point.x <= box.right - mark.radius
+      and box.bottom + mark.radius <= point.y <= box.top - mark.radius
+  }) and any point in mark.points { point.y - mark.radius == box.bottom }
 }
 
 // It tapers unevenly from the bar's underside to the bottom of its box.

@@ -11,7 +11,7 @@ import ../rules/calendar {
 }
 import ../rules/cast { Entrant, Sweetheart, Who }
 import ../rules/contest { Contest, Ribbon }
-import ../rules/icicles { most_growth }
+import ../rules/icicles { is_icy, most_growth }
 import ./acts { act_of }
 import ./limbo { next_frame }
 import ./line { Line }
@@ -55,6 +55,8 @@ pub type Village {
 
 // It opens at the first wedding, just before the limbo.
 pub fn Village.new(seed: Int) -> Village {
+  claim result.contest.ice == 0
+
   var village = Village {
     seed,
     couple: couple_of(1, seed),
@@ -164,6 +166,13 @@ pub fn Village.tick(edit self) {
       old @contest.notch
     }
 
+  // Icicles only hang from December's dawn until noon in March, and all winter only a fall shortens
+  // them.
+  claim @contest.ice == 0 or is_icy(@month(), @hour)
+  claim if @month().season == :winter and @contest.bar == :up {
+    old @contest.ice <= @contest.ice <= old @contest.ice + 1
+  }
+
   @ticks += 1
   @contest.tend_bar()
   @keep_time()
@@ -229,6 +238,7 @@ fn Village.wants_to_creep(self, who: Who) -> Bool {
 fn Village.start_next_go(edit self) {
   claim @contest.record == old @contest.record and @contest.bar == old @contest.bar
   claim @contest.ribbons == ribbons_kept(old self, @day)
+  claim @contest.ice == old @contest.ice
   claim if @contest.bar != :up { @contest.attempts == old @contest.attempts }
   claim every anyone: Who {
     if old @line.was_tapped(anyone) and not @line.was_tapped(anyone) {
@@ -344,6 +354,7 @@ fn Village.advance_attempts(edit self) {
   claim begins_with(@contest.ribbons, old @contest.ribbons)
   claim is_any_fall_explained(@contest, old @contest.ribbons.size)
   claim @hour == old @hour and @contest.notch == old @contest.notch
+  claim @contest.ice == old @contest.ice or @contest.bar is :fallen(_)
   claim every attempt in old @contest.attempts {
     has_a_go(attempt.run.who, @contest, old @contest.ribbons.size)
   }
@@ -359,6 +370,8 @@ fn Village.advance_attempt(edit self, index: Int) {
   }
 
   claim @hour == old @hour and @contest.notch == old @contest.notch
+  claim (@contest.ice, @contest.bar) == (old @contest.ice, old @contest.bar)
+    or @contest.bar is :fallen(_)
   claim every anyone: Who {
     every earlier in 0..=old @contest.ribbons.size {
       if has_a_go(anyone, old @contest, earlier) { has_a_go(anyone, @contest, earlier) }

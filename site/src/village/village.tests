@@ -485,8 +485,7 @@ test "whoever is tapped, icicles grow for as long as the bar has been up in wint
     before = village.contest.ice
     village.tick()
     (month, ice, is_up) = (village.month(), village.contest.ice, village.contest.bar == :up)
-    is_winter =
-      month is :december | :january | :february and (month, village.hour) != (:december, 0)
+    is_winter = month is :december | :january | :february
     ticks_up = if is_winter and is_up { ticks_up + 1 } else { 0 }
     if before > 0 and not is_up { falls += 1 }
     if month == :march and village.hour < noon and is_up {
