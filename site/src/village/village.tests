@@ -461,9 +461,9 @@ fn longest_icicle(village: Village) -> Int { longest(village.contest.notch, vill
 test "the bar is bare on November's night, at noon in March and at the second wedding" {
   set_time_limit(120s)
   var village = Village(each(1, 7))
-  for (day, hour) in [(5, day_length), (9, noon), (12, noon + 1)] {
+  for (day, hour) in [(5, day_length - 1), (9, noon), (12, noon + 1)] {
     wait_until(edit village, day, hour)
-    expect village.contest.ice == 0
+    expect village.day == day and village.contest.ice == 0
   }
 }
 
@@ -472,7 +472,7 @@ test "on December's night the longest icicle is 24 cm, and a year later it's 17"
   var village = Village(1)
   wait_until(edit village, 6, nightfall)
   expect (longest_icicle(village), village.contest.record) == (24_000, 1)
-  wait_until(edit village, 18, day_length)
+  wait_until(edit village, 18, day_length - 1)
   expect 4_000 < longest_icicle(village) <= 17_000 and village.contest.record == 2
 }
 
