@@ -67,7 +67,7 @@ function devTools(child) {
 }
 
 class Tab {
-  static async open(send, url, screen) {
+  static async open(send, url, { scripts = [], ...screen } = {}) {
     const { targetId } = await send("Target.createTarget", { url: "about:blank", newWindow: true });
     const { sessionId } = await send("Target.attachToTarget", { targetId, flatten: true });
     const tab = new Tab();
@@ -75,8 +75,11 @@ class Tab {
     tab.close = () => send("Target.closeTarget", { targetId });
     await tab.send("Page.enable");
     await tab.resize(screen);
-    const source = readFileSync(new URL("rig.js", import.meta.url), "utf8");
-    await tab.send("Page.addScriptToEvaluateOnNewDocument", { source });
+    for (const name of ["rig.js", ...scripts]) {
+      const source = readFileSync(new URL(name, import.meta.url), "utf8");
+      await tab.send("Page.addScriptToEvaluateOnNewDocument", { source });
+    }
+
     await tab.send("Page.navigate", { url });
     await tab.run(() => rig.start());
     return tab;

@@ -66,6 +66,8 @@ window.rig = (() => {
 
     story: () => words(".caption, .facts li, .pause, .waiting, [aria-pressed=true]"),
 
+    digest: async () => new Uint8Array(await crypto.subtle.digest("SHA-1", pixels().data)).join(),
+
     // The mean red, green, blue and alpha of each square in a grid that's 35 across and 18 down.
     squares() {
       const { data, width } = pixels(), side = width / 35, sums = Array(35 * 18 * 4).fill(0);
