@@ -90,4 +90,12 @@ await withChromium([], async browser => {
     const seed = at + 1;
     await check(browser, `drawn losses for seed ${seed}`, `/?seed=${seed}`, screen, drawnVisit(seed));
   }
+
+  const tab = await browser.open("/?seed=1", tiny);
+  const [before, after] = await tab.run(async () => {
+    delete CanvasRenderingContext2D.prototype.isContextLost;
+    return [await rig.digest(), await rig.pass(1).then(rig.digest)];
+  });
+  assert.notEqual(after, before);
+  console.log("passed: a browser that never says if a canvas is lost is still painted");
 });

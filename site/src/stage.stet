@@ -14,14 +14,16 @@ fn animate(canvas: HTMLCanvasElement) {
   var painted = -1
   var last_frame = await Window.next_frame()
   loop {
-    if picture.pixels() != pixels_for(canvas) {
-      picture = Picture(canvas, pixels_for(canvas), playback.village)
-      painted = -1
-    }
+    if picture.can_paint() {
+      if picture.is_wiped() or picture.pixels() != pixels_for(canvas) {
+        picture = Picture(canvas, pixels_for(canvas), playback.village)
+        painted = -1
+      }
 
-    if painted != playback.village.ticks {
-      picture.paint(playback.village, playback.gloom)
-      painted = playback.village.ticks
+      if painted != playback.village.ticks {
+        picture.paint(playback.village, playback.gloom)
+        painted = playback.village.ticks
+      }
     }
 
     now = await Window.next_frame()

@@ -30,6 +30,14 @@ pub fn Sheet.overlay(self, figure: Figure) -> Sheet {
 
 pub fn Sheet.pixels(self) -> Int { @pen.canvas.width }
 
+// A browser can take any canvas away for a while, as it does to restart its graphics. Nothing can
+// be drawn there until it's given back. Not every browser tells.
+pub fn Sheet.is_lost(self) -> Bool { @pen.supports("isContextLost") and @pen.is_context_lost() }
+
+// A canvas that's taken away loses its picture, and its pen is reset. So a pen that's no longer
+// round tells of that, even if the canvas came back between two frames.
+pub fn Sheet.is_wiped(self) -> Bool { @pen.line_cap != :round }
+
 pub fn Sheet.paint(self, figure: Figure, opacity: F64 = 1.0) {
   claim if opacity == 1.0 { Sheet.paint_mark.calls.size == figure.marks.size }
   claim before Sheet.paint_mark(_, mark, strength) {

@@ -3,6 +3,7 @@ import browser
 import ../crayon/curves { ramp }
 import ../crayon/paper { Sheet }
 import ../crayon/sketch { Sketch }
+import ../rules/calendar { Month, month_of }
 import ../rules/cast { Who }
 import ../rules/figure { Figure }
 import ../scenery/buildings { windows }
@@ -38,21 +39,35 @@ pub fn Picture.new(canvas: HTMLCanvasElement, pixels: Int, village: Village) -> 
     sunset: sheet.overlay(sky.sunset_sky().inked()),
     night: sheet.overlay(sky.night_sky().inked()),
     today,
-    last_land: today.land,
+    last_land: if last_land_opacity(village) > 0.0 {
+      land_overlay(sheet, month_of(village.day - 1))
+    } else {
+      today.land
+    },
   }
 }
 
 fn backdrop(sheet: Sheet, village: Village) -> Backdrop {
-  var ground = land(village.month())
-  if village.month() == :june { ground.add(wedding.furniture()) }
   Backdrop {
     day: village.day,
     sky: sheet.overlay(sky.day_sky(village.weather(), village.month()).inked()),
-    land: sheet.overlay(ground.inked(wobble: 1.2)),
+    land: land_overlay(sheet, village.month()),
   }
 }
 
+fn land_overlay(sheet: Sheet, month: Month) -> Sheet {
+  var ground = land(month)
+  if month == :june { ground.add(wedding.furniture()) }
+  sheet.overlay(ground.inked(wobble: 1.2))
+}
+
 pub fn Picture.pixels(self) -> Int { @sheet.pixels() }
+pub fn Picture.can_paint(self) -> Bool { not @sheet.is_lost() }
+
+// The browser wipes each sheet separately, and a picture that's missing one has to be made anew.
+pub fn Picture.is_wiped(self) -> Bool {
+  [@sheet, @grain, @sunset, @night, @today.sky, @today.land, @last_land].any(it => it.is_wiped())
+}
 
 // `gloom` is how dark the nights are allowed to get, from 0 to 1.
 pub fn Picture.paint(edit self, village: Village, gloom: F64) {
@@ -123,9 +138,11 @@ fn Picture.paint_if_aloft(self, village: Village, who: Who) {
 
 // Each new month fades in over the last one at dawn.
 fn Picture.paint_land(self, village: Village) {
-  @sheet.lay(@last_land, opacity: ramp(F64(village.hour), 50, 30))
+  @sheet.lay(@last_land, opacity: last_land_opacity(village))
   @sheet.lay(@today.land, opacity: ramp(F64(village.hour), 0, 30))
 }
+
+fn last_land_opacity(village: Village) -> F64 { ramp(F64(village.hour), 50, 30) }
 
 // Paints every figure at full strength, once and in order.
 fn Picture.paint_all(self, figures: [Figure]) {
