@@ -16,14 +16,17 @@ const tile_size = 320.0
 
 pub type Sheet { pen: CanvasRenderingContext2D, streaks: CanvasPattern }
 
+// The GPU draws a sheet without holding up the page, but it's slow to begin with after a restart.
+pub type Processor = gpu | cpu
+
 pub fn Sheet.new(canvas: HTMLCanvasElement, pixels: Int) -> Sheet {
-  pen = fitted_pen(canvas, pixels)
+  pen = fitted_pen(canvas, pixels, :gpu)
   Sheet { pen, streaks: pattern(pen, streak_tile()) }
 }
 
 // A clear sheet of the same size, for something that's drawn once and shown many times.
-pub fn Sheet.overlay(self, figure: Figure) -> Sheet {
-  sheet = Sheet { pen: fitted_pen(new_canvas(), @pixels()), streaks: @streaks }
+pub fn Sheet.overlay(self, figure: Figure, processor: Processor) -> Sheet {
+  sheet = Sheet { pen: fitted_pen(new_canvas(), @pixels(), processor), streaks: @streaks }
   sheet.paint(figure)
   sheet
 }
@@ -104,7 +107,7 @@ pub fn Sheet.dim(self, amount: F64) {
 
 // The paper that the wax missed: specks all over, and a ragged margin. It goes on last.
 pub fn Sheet.grain(self) -> Sheet {
-  sheet = @overlay(Figure {})
+  sheet = @overlay(Figure {}, :cpu)
   pen = sheet.pen
   pen.fill_style = pattern(pen, speck_tile())
   pen.fill_rect(0, 0, width, height)
@@ -171,19 +174,29 @@ fn pattern(pen: CanvasRenderingContext2D, tile: HTMLCanvasElement) -> CanvasPatt
 
 fn new_canvas() -> HTMLCanvasElement { document.create_element("canvas") }
 
-fn tile_pen() -> CanvasRenderingContext2D { sized_pen(new_canvas(), tile_size, tile_size) }
+fn tile_pen() -> CanvasRenderingContext2D { sized_pen(new_canvas(), tile_size, tile_size, :cpu) }
 
-fn fitted_pen(canvas: HTMLCanvasElement, pixels: Int) -> CanvasRenderingContext2D {
+fn fitted_pen(
+  canvas: HTMLCanvasElement,
+  pixels: Int,
+  processor: Processor,
+) -> CanvasRenderingContext2D {
   rows = (F64(pixels) * height / width).round()
-  pen = sized_pen(canvas, F64(pixels), rows)
+  pen = sized_pen(canvas, F64(pixels), rows, processor)
   pen.scale(F64(pixels) / width, rows / height)
   pen
 }
 
-fn sized_pen(canvas: HTMLCanvasElement, columns: F64, rows: F64) -> CanvasRenderingContext2D {
+fn sized_pen(
+  canvas: HTMLCanvasElement,
+  columns: F64,
+  rows: F64,
+  processor: Processor,
+) -> CanvasRenderingContext2D {
   canvas.width = columns
   canvas.height = rows
-  pen = canvas.get_context("2d") else panic("this browser can't draw on a canvas")
+  pen = canvas.get_context("2d", will_read_frequently: if processor == :cpu { true } else { none })
+    else panic("this browser can't draw on a canvas")
   pen.line_cap = :round
   pen.line_join = :round
   pen

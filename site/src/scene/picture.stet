@@ -1,7 +1,7 @@
 // Paints the whole village, from the sky forward.
 import browser
 import ../crayon/curves { ramp }
-import ../crayon/paper { Sheet }
+import ../crayon/paper { Processor, Sheet }
 import ../crayon/sketch { Sketch }
 import ../rules/calendar { Month, month_of }
 import ../rules/cast { Who }
@@ -30,35 +30,36 @@ pub type Picture {
   last_land: Sheet,
 }
 
+// This has many sheets to draw at once, and perhaps just after the GPU has restarted.
 pub fn Picture.new(canvas: HTMLCanvasElement, pixels: Int, village: Village) -> Picture {
   sheet = Sheet(canvas, pixels)
-  today = backdrop(sheet, village)
+  today = backdrop(sheet, village, :cpu)
   Picture {
     sheet,
     grain: sheet.grain(),
-    sunset: sheet.overlay(sky.sunset_sky().inked()),
-    night: sheet.overlay(sky.night_sky().inked()),
+    sunset: sheet.overlay(sky.sunset_sky().inked(), :cpu),
+    night: sheet.overlay(sky.night_sky().inked(), :cpu),
     today,
     last_land: if last_land_opacity(village) > 0.0 {
-      land_overlay(sheet, month_of(village.day - 1))
+      land_overlay(sheet, month_of(village.day - 1), :cpu)
     } else {
       today.land
     },
   }
 }
 
-fn backdrop(sheet: Sheet, village: Village) -> Backdrop {
+fn backdrop(sheet: Sheet, village: Village, processor: Processor) -> Backdrop {
   Backdrop {
     day: village.day,
-    sky: sheet.overlay(sky.day_sky(village.weather(), village.month()).inked()),
-    land: land_overlay(sheet, village.month()),
+    sky: sheet.overlay(sky.day_sky(village.weather(), village.month()).inked(), processor),
+    land: land_overlay(sheet, village.month(), processor),
   }
 }
 
-fn land_overlay(sheet: Sheet, month: Month) -> Sheet {
+fn land_overlay(sheet: Sheet, month: Month, processor: Processor) -> Sheet {
   var ground = land(month)
   if month == :june { ground.add(wedding.furniture()) }
-  sheet.overlay(ground.inked(wobble: 1.2))
+  sheet.overlay(ground.inked(wobble: 1.2), processor)
 }
 
 pub fn Picture.pixels(self) -> Int { @sheet.pixels() }
@@ -75,7 +76,7 @@ pub fn Picture.paint(edit self, village: Village, gloom: F64) {
 
   if @today.day != village.day {
     @last_land = @today.land
-    @today = backdrop(@sheet, village)
+    @today = backdrop(@sheet, village, :gpu)
   }
 
   dark = gloom * darkness(village.hour)
