@@ -10,6 +10,7 @@ window.rig = (() => {
   const settle = () => scheduler.postTask(() => {}, { priority: "background" });
   const shown = () => document.querySelector("canvas");
   const words = selector => [...document.querySelectorAll(selector)].map(it => it.textContent).join("|");
+  const button = label => [...document.querySelectorAll("button")].find(it => it.textContent.startsWith(label));
   const heard = event => new Promise(done => shown().addEventListener(event, done, { once: true }));
 
   async function frame(seconds = 0.25) {
@@ -39,6 +40,7 @@ window.rig = (() => {
   }
 
   return {
+    button,
     frame,
     heard,
     words,
@@ -60,7 +62,7 @@ window.rig = (() => {
     }, secondsPerFrame),
 
     async press(label) {
-      [...document.querySelectorAll("button")].find(it => it.textContent.startsWith(label)).click();
+      button(label).click();
       await settle();
     },
 
