@@ -80,6 +80,20 @@ button.waiting, button[aria-pressed="true"]:enabled { --pressure: 45%; box-shado
 button.hurry { --crayon: #f3b922; font-weight: 700 }
 button.pause { min-width: 5.4rem }
 
+/* Forced colors drop shadows, so a button that's on opts out, and takes the device's colors itself. */
+@media (forced-colors: active) {
+  button.waiting, button[aria-pressed="true"]:enabled {
+    forced-color-adjust: none;
+    border-color: ButtonText;
+    outline-color: Highlight;
+    background: Highlight;
+    box-shadow: 0 0 0 2px ButtonText;
+    color: HighlightText;
+  }
+
+  .scheme { forced-color-adjust: auto; color: ButtonText }
+}
+
 /* The tag hangs on a button's top edge, so that no button moves as tags come and go. */
 .senders { row-gap: 0.7rem; margin-top: 0.2rem }
 .senders button { position: relative; overflow: visible }
