@@ -1,5 +1,6 @@
 import random
 import ../rules/bar { fits_beneath, height, touches }
+import ../rules/calendar { Weather }
 import ../rules/cast { Who }
 import ../rules/fill { covers }
 import ../rules/flatness { top_between_ends }
@@ -175,4 +176,27 @@ test "whoever is tapped, nobody is painted against an icicle, and the icicles ar
   }
 
   expect ticks_beneath > 100
+}
+
+test "the ribbons blow in that day's wind, whatever the weather" {
+  set_time_limit(120s)
+  var village = Village(7), seen = Set<Weather>()
+  while village.day < 12 {
+    for _ in 0..400 { village.tick() }
+    breeze = match village.weather() {
+      :windy => 0.7
+      :rainy => 0.2
+      :sunny | :cloudy | :snowy => 0.0
+    }
+
+    (all, seconds) = (village.contest.ribbons, village.seconds())
+    figures = figures_on_the_green(village)
+    for hung in [ribbons.on_posts(all, seconds, breeze), ribbons.on_strings(all, seconds, breeze)] {
+      expect figures.has(hung.inked(version: village.version()))
+    }
+
+    seen.add(village.weather())
+  }
+
+  expect seen.size == Weather.all.size
 }

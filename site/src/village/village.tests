@@ -23,6 +23,11 @@ pub fn village_at(notch: Notch, seed: Int) -> Village {
   Village { ..Village(seed), contest: contest_at(notch - 1) }
 }
 
+// A village whose calendar has jumped ahead, with nothing else changed.
+pub fn village_on(day: Int, hour: Hour, seed: Int) -> Village {
+  Village { ..Village(seed), day, hour }
+}
+
 fn top_between_posts(figure: Figure) -> Int {
   var top = 0
   for mark in figure.marks {
