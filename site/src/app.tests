@@ -1,4 +1,9 @@
 import test_tabs { BrowserTab, TestColor, becomes_true, css, open_blank_tab, role, wait }
+import ./crayon/sketch { Sketch, in_cm }
+import ./rules/calendar { Month, Weather, noon }
+import ./rules/figure { Mark }
+import ./scene/weather { clouds, flurry }
+import ./village/village { Village }
 
 with test_tabs
 
@@ -316,4 +321,78 @@ test "on a phone, icicles show by day and by night in December, and Pause stops 
   expect words(tab, "#record") == "Record: Grandmother, 96 cm" and shows_bar_at(tab, 96)
   left = tab.bounding_box(css("canvas")).x
   expect 0.0 < left + on_canvas(tab, -60, 96).0 and left + on_canvas(tab, 60, 96).0 < 390.0
+}
+
+fn middle_of(mark: Mark) -> (F64, F64) {
+  count = F64(mark.points.size)
+  (in_cm(mark.points.sum(it => it.x)) / count, in_cm(mark.points.sum(it => it.y)) / count)
+}
+
+// Whether most of the sketch's marks in the sky have this look, given the color in each one's
+// middle and the color just beside it.
+fn shows_most(tab: BrowserTab, sketch: Sketch, has_look: fn(TestColor, TestColor) -> Bool) -> Bool {
+  middles = sketch.inked().marks.map(middle_of)
+  spots = middles.filter(((x, y)) => x.abs() < 660.0 and 200.0 < y < 490.0)
+  seen = spots.count(((x, y)) => {
+    has_look(color_on_green(tab, x, y), color_on_green(tab, x + 9.0, y))
+  })
+
+  2 * seen > spots.size
+}
+
+// Looks where each kind of speck would be at this moment.
+fn in_the_air(tab: BrowserTab, seconds: F64) -> List<Text> {
+  var seen = List<Text>()
+  rain = flurry(:rainy, :spring, seconds)
+  if shows_most(tab, rain, (on, beside) => on.r + 20 < beside.r) { seen.push("rain") }
+  snow = flurry(:snowy, :spring, seconds)
+  if shows_most(tab, snow, (on, beside) => on.r > 235 and on.b > 235 and beside.r + 15 < on.r) {
+    seen.push("snow")
+  }
+
+  leaves = flurry(:windy, :spring, seconds)
+  if shows_most(tab, leaves, (on, _) => on.r > on.g + 50) { seen.push("leaves") }
+  seen
+}
+
+// Names the crayon that's scribbled over most of the sky at this height.
+fn sky_at(tab: BrowserTab, y: F64) -> Text {
+  colors = List.filled_by(40, i => color_on_green(tab, 25.0 * F64(i - 20), y))
+  red = colors.map(color => Int(color.r)).sorted()[20]
+  green = colors.map(color => Int(color.g)).sorted()[20]
+  shades = [
+    ("slate", 175, 187), ("blue", 189, 220), ("gray", 209, 218), ("lilac", 211, 207),
+    ("peach", 231, 223),
+  ]
+  shades.first_where(((_, r, g)) => (red - r).abs() <= 6 and (green - g).abs() <= 4)?.0
+    else "{red} {green}"
+}
+
+test "at noon, each day of seed 7 is painted with its own weather and no other" {
+  set_time_limit(10m)
+  tab = open_village(address: "/?seed=7")
+  tab.click("Hurry the year")
+  days: List<(Month, Weather, List<Text>, Text)> = [
+    (:july, :rainy, ["rain"], "slate over gray"),
+    (:september, :cloudy, [], "blue over gray"),
+    (:december, :sunny, [], "lilac over peach"),
+    (:january, :snowy, ["snow"], "slate over lilac"),
+    (:march, :windy, ["leaves"], "blue over blue"),
+  ]
+
+  // This village keeps in step with the page's, which makes 60 ticks a frame.
+  var village = Village(7)
+  for (month, weather, specks, sky) in days {
+    while village.month() != month or village.hour < noon - 30 {
+      wait(250ms)
+      for _ in 0..60 { village.tick() }
+    }
+
+    expect tab.name_of(css(".stage")).ends_with("a {weather.name} day in {month.title}")
+    expect in_the_air(tab, village.seconds()) == specks
+    expect "{sky_at(tab, 350)} over {sky_at(tab, 300)}" == sky
+    expect shows_most(tab, clouds(weather, village.seconds()), (on, _) => {
+      if weather == :rainy { 180 < on.r < 225 and on.b < on.r + 20 } else { on.r > 235 }
+    })
+  }
 }
