@@ -15,7 +15,7 @@ import ./daylight { darkness, sunset }
 import ./glass { Glass, glass_over }
 import ./green { figures_on_the_green }
 import ./signs
-import ./weather { clouds, flurry }
+import ./weather { clouds, flurry, gusts, rain, snow }
 import ./wedding
 
 // The scenery takes thousands of strokes, so it's drawn once a day and kept.
@@ -73,6 +73,16 @@ pub fn Picture.is_wiped(self) -> Bool {
 // `gloom` is how dark the nights are allowed to get, from 0 to 1.
 pub fn Picture.paint(edit self, village: Village, gloom: F64) {
   claim Picture.paint_all(figures: figures_on_the_green(village)) called
+
+  // No weather is drawn but the day's own.
+  claim before snow(_) { village.weather() == :snowy }
+  claim before rain(_) { village.weather() == :rainy }
+  claim before gusts(_, _) { village.weather() == :windy }
+  claim before clouds(kind, _) { kind == village.weather() }
+  claim before sky.day_sky(kind, _) { kind == village.weather() }
+  claim if village.weather() == :snowy { snow called }
+  claim if village.weather() == :rainy { rain called }
+  claim if village.weather() == :windy { gusts called }
 
   if @today.day != village.day {
     @last_land = @today.land

@@ -48,7 +48,7 @@ pub fn drifted(speck: Int, velocity: Spot, seconds: F64) -> Spot {
   )
 }
 
-fn rain(seconds: F64) -> Sketch {
+pub fn rain(seconds: F64) -> Sketch {
   var sketch = Sketch()
   for i in 0..90 {
     (x, y) = drifted(i, (110, -440), seconds)
@@ -58,7 +58,7 @@ fn rain(seconds: F64) -> Sketch {
   sketch
 }
 
-fn snow(seconds: F64) -> Sketch {
+pub fn snow(seconds: F64) -> Sketch {
   var sketch = Sketch()
   for i in 0..80 {
     (x, y) = drifted(i, (12, -52), seconds)
@@ -69,7 +69,7 @@ fn snow(seconds: F64) -> Sketch {
   sketch
 }
 
-fn gusts(leaves: Crayon, seconds: F64) -> Sketch {
+pub fn gusts(leaves: Crayon, seconds: F64) -> Sketch {
   var sketch = Sketch()
   for i in 0..30 {
     (x, y) = drifted(i, (260, -24), seconds)
