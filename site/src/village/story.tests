@@ -1,4 +1,5 @@
 import random
+import ../rules/bar { fits_beneath }
 import ../rules/attempt { Verdict }
 import ./village { about_to, finish_go, have_a_go, set_off, wait_until }
 
@@ -181,4 +182,15 @@ test "a waiting bar's caption tells of its icicles, but only by day and while th
   expect caption(village) == "Night falls, and the bar stays up." and village.contest.ice > 0
   wait_until(edit village, 10, 170)
   expect caption(village) == "The bar waits for whoever comes next."
+}
+
+test "in seed 3, the December sun touches only an icicle, and knocks the bar off" {
+  set_time_limit(120s)
+  var village = Village(3)
+  while village.seconds() < 155.0 or village.contest.bar != :fallen(0) { village.tick() }
+  sun = village.contest.attempts.first_where(it => it.run.who == :sun)
+    else panic("it isn't the sun")
+  expect village.month() == :december and village.seconds().is_near(157, 1)
+  expect sun.verdict == :knocked and fits_beneath(sun.figure, village.contest.notch)
+  expect caption(village) == "The sun rises a little too early."
 }
