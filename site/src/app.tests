@@ -355,11 +355,19 @@ fn in_the_air(tab: BrowserTab, seconds: F64) -> List<Text> {
   seen
 }
 
+// The middling color of the sky at this height, which leaves out the stars and the clouds.
+fn sky_color(tab: BrowserTab, y: F64) -> TestColor {
+  colors = List.filled_by(40, i => color_on_green(tab, 25.0 * F64(i - 20), y))
+  TestColor {
+    r: colors.map(color => color.r).sorted()[20],
+    g: colors.map(color => color.g).sorted()[20],
+    b: colors.map(color => color.b).sorted()[20],
+  }
+}
+
 // Names the crayon that's scribbled over most of the sky at this height.
 fn sky_at(tab: BrowserTab, y: F64) -> Text {
-  colors = List.filled_by(40, i => color_on_green(tab, 25.0 * F64(i - 20), y))
-  red = colors.map(color => Int(color.r)).sorted()[20]
-  green = colors.map(color => Int(color.g)).sorted()[20]
+  TestColor { r: red, g: green, .. } = sky_color(tab, y)
   shades = [
     ("slate", 175, 187), ("blue", 189, 220), ("gray", 209, 218), ("lilac", 211, 207),
     ("peach", 231, 223),
@@ -395,4 +403,48 @@ test "at noon, each day of seed 7 is painted with its own weather and no other" 
       if weather == :rainy { 180 < on.r < 225 and on.b < on.r + 20 } else { on.r > 235 }
     })
   }
+}
+
+test "the sun's button can be pressed until dusk, and the moon's while it's up" {
+  set_time_limit(120s)
+  tab = open_village()
+  for (time, sun, moon) in [
+    (10s, true, false),
+    (13s, false, true),
+    (5s, true, true),
+    (4s, true, false),
+  ] {
+    wait(time)
+    expect (tab.is_enabled("Sun"), tab.is_enabled("Moon")) == (sun, moon)
+    if sun and moon { expect words(tab, "#date") == "July, year 1" }
+  }
+}
+
+test "sending someone ends the hurry, and brings back the caption" {
+  set_time_limit(120s)
+  tab = open_village()
+  tab.click("Hurry the year")
+  expect words(tab, ".caption") == "The year hurries on toward the next wedding…"
+  wait(500ms)
+  tab.click("Dog")
+  expect tab.attribute("Hurry the year", "aria-pressed") == "false"
+  expect words(tab, ".waiting") == "Dog"
+  expect words(tab, ".caption")
+    == "Wilf has married Priya, and Grandmother wins the limbo, handbag and all."
+}
+
+test "June's night sky is dark blue, and much paler in a hurry" {
+  set_time_limit(120s)
+  ambling = open_village()
+  wait(25s)
+  dark = sky_color(ambling, 350)
+  expect dark.r < 70 and dark.g < 90 and dark.b > dark.g + 30
+  ambling.close()
+
+  hurried = open_village()
+  hurried.click("Hurry the year")
+  wait(3250ms)
+  pale = sky_color(hurried, 350)
+  expect words(hurried, "#date") == "June, year 1"
+  expect pale.r > dark.r + 50 and pale.g > dark.g + 50
 }

@@ -100,11 +100,17 @@ class Tab {
     return result.value;
   }
 
-  // The spot is in centimeters from the foot of the bar.
-  async tapGreen(across, up) {
+  // Moves the pointer to a spot that's in centimeters from the foot of the bar.
+  async pointAtGreen(across, up) {
     const box = await this.run(() => document.querySelector("canvas").getBoundingClientRect().toJSON());
     const scale = box.width / 1400;
     const [x, y] = [box.x + (700 + across) * scale, box.y + (520 - up) * scale];
+    await this.send("Input.dispatchMouseEvent", { type: "mouseMoved", x, y });
+    return { x, y };
+  }
+
+  async tapGreen(across, up) {
+    const { x, y } = await this.pointAtGreen(across, up);
     for (const type of ["mousePressed", "mouseReleased"]) {
       await this.send("Input.dispatchMouseEvent", { type, x, y, button: "left", clickCount: 1 });
     }

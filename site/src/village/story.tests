@@ -1,6 +1,7 @@
 import random
 import ../rules/bar { fits_beneath }
 import ../rules/attempt { Verdict }
+import ../rules/calendar { Hour, Month }
 import ./village { about_to, finish_go, have_a_go, set_off, wait_until }
 
 test "the caption doesn't say that the bar stays up while it lies on the grass" {
@@ -193,4 +194,47 @@ test "in seed 3, the December sun touches only an icicle, and knocks the bar off
   expect village.month() == :december and village.seconds().is_near(157, 1)
   expect sun.verdict == :knocked and fits_beneath(sun.figure, village.contest.notch)
   expect caption(village) == "The sun rises a little too early."
+}
+
+test "left alone, seed 1 tells of the sunflowers, then the snowman, and then her answer to him" {
+  set_time_limit(120s)
+  var village = Village(1), first_seen = Map<Text, (Month, Hour)>()
+  while village.year() < 2 {
+    village.tick()
+    _ = first_seen.get_or_insert(caption(village), (village.month(), village.hour))
+  }
+
+  expected: List<(Month, Text)> = [
+    (:august, "The sunflowers have seen the bar, and are growing toward it."),
+    (:september, "The sunflowers are growing backward at the knees."),
+    (:january, "The snowman has a plan, and it will take a few days."),
+    (:february, "The snowman is managing it, by melting."),
+    (:april, "Grandmother goes by flatter than a puddle, without looking."),
+  ]
+
+  for (month, words) in expected { expect first_seen.get(words)?.0 == month }
+  expect first_seen.get(expected[4].1)?.1 == 0
+}
+
+test "seed 1's second wedding has a new couple, and its seventh has the first all over again" {
+  set_time_limit(3m)
+  var village = Village(1)
+  while village.contest.notch < 2 { village.tick() }
+  expect caption(village) == "Nell has married Fergus, and Grandmother goes one notch lower."
+  while village.contest.notch < 7 { village.tick() }
+  expect caption(village)
+    == "Wilf and Priya have married all over again, and Grandmother goes one notch lower."
+  _ = finish_go(edit village, :grandmother)
+  expect height_in_words(village.contest.record) == "33 cm"
+}
+
+test "if she's sent again at the wedding, she gets a ribbon, but no rosette and no new record" {
+  var village = Village(1)
+  _ = finish_go(edit village, :grandmother)
+  set_off(edit village, :grandmother)
+  expect caption(village) == "Grandmother shows them how it's done."
+  expect outcome(finish_go(edit village, :grandmother)) == "Grandmother went under, of course"
+  expect village.contest.ribbons.map(it => (it.who, it.is_record))
+    == [(Who.grandmother, true), (Who.grandmother, false)]
+  expect height_in_words(village.contest.record) == "96 cm"
 }

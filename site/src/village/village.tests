@@ -517,3 +517,18 @@ test "a seed and the same taps give the same icicles" {
     expect longest_icicle(first) == longest_icicle(second)
   }
 }
+
+test "a melted snowman who is kept on is a puddle next December, and one who leaves is whole" {
+  set_time_limit(120s)
+  is_kept_on = each(true, false)
+  var village = Village(1), has_left = false
+  expect finish_go(edit village, :snowman).verdict == :cleared and village.month() == :march
+  while (village.year(), village.month()) != (2, :december) {
+    if is_kept_on { village.send(:snowman) }
+    village.tick()
+    if village.resident(:snowman) is none { has_left = true }
+  }
+
+  expect has_left == not is_kept_on
+  expect village.resident(:snowman)?.ripeness == if is_kept_on { 1.0 } else { 0.0 }
+}
