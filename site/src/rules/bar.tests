@@ -1,12 +1,5 @@
+import ../testing/figures { drawn, stick }
 import ./figure { Coordinate, Style }
-
-fn drawn(points: [(Coordinate, Coordinate)], style: Style = :line) -> Figure {
-  mark = Mark { points: points.map(((x, y)) => Point { x, y }), radius: 1_000, crayon: :red, style }
-  Figure { marks: [mark] }
-}
-
-// An upright line, 2 cm thick, that stands beneath the middle of the bar.
-pub fn stick(top: Coordinate, bottom: Coordinate = 0) -> Figure { drawn([(0, bottom), (0, top)]) }
 
 expect [height(1), height(2), height(3)] == [96_000, 67_999, 53_998]
 

@@ -1,4 +1,4 @@
-import ./bar { stick }
+import ../testing/figures { stick }
 import ./figure { Coordinate }
 import ./icicles { full_grown }
 

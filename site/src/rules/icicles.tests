@@ -1,4 +1,5 @@
-import ./bar { half_length, last_notch, stick }
+import ../testing/figures { stick }
+import ./bar { half_length, last_notch }
 
 fn lengths(notch: Notch, growth: Growth) -> List<Int> {
   icicles(notch, growth).map(it => it.top - it.bottom)

@@ -4,9 +4,10 @@ import ../rules/bar { Notch }
 import ../rules/cast { Who }
 import ../rules/figure { Point }
 import ../rules/fill { covers }
+import ../testing/figures { extent }
 import ../village/village { about_to, finish_go, set_off, village_at }
 import ./crowd { who_is_at }
-import ./striped_bar { extent, painted_bar }
+import ./striped_bar { painted_bar }
 
 // Whether this point of the green can be seen in the lens.
 fn shows(glass: Glass, point: Point) -> Bool { count_shown(glass, [point]) == 1 }
@@ -42,8 +43,9 @@ test "the glass shows whoever goes under at less than 30 cm, and hides neither t
     is_beneath = (village.resident(attempt.run.who)?.spot.0 else panic("no runner")).abs() < 76.0
     if glass_over(village) is some(glass) {
       was_held_up = true
-      bottom = extent(glass.figure()).2
-      expect bottom > extent(attempt.figure).3 and bottom > extent(painted_bar(village.contest)).3
+      bottom = extent(glass.figure()).bottom
+      expect bottom > extent(attempt.figure).top
+        and bottom > extent(painted_bar(village.contest)).top
 
       // This allows for a tea tray's handles and its trail.
       points = attempt.figure.marks.flat_map(mark => mark.points)

@@ -5,9 +5,9 @@ import ../rules/cast { Who }
 import ../rules/fill { covers }
 import ../rules/flatness { top_between_ends }
 import ../rules/scheme { Scheme }
+import ../testing/figures { Extent, extent, is_bar_painted_at }
 import ../village/village { about_to, village_at }
 import ./glass { glass_over }
-import ./striped_bar { extent, is_painted_at }
 
 test "a creeper stays clear while the bar falls past it, lies in front of it and is put back" {
   set_time_limit(5m)
@@ -24,11 +24,11 @@ test "a creeper stays clear while the bar falls past it, lies in front of it and
       if top_between_ends(creeper.figure) == 0 { continue }
 
       match contest.bar {
-        :up => expect is_painted_at(contest, height(contest.notch))
+        :up => expect is_bar_painted_at(contest, height(contest.notch))
         :fallen(0..=29) => falling += 1
         :fallen(_) => {
           lying += 1
-          expect extent(painted_bar(contest)).3 < extent(creeper.figure).2
+          expect extent(painted_bar(contest)).top < extent(creeper.figure).bottom
         }
         :lifting(_) => lifting += 1
       }
@@ -51,7 +51,7 @@ test "at a wedding the bar has slid down to its new notch before Grandmother get
     village.tick()
     if village.contest.attempts.any(it => top_between_ends(it.figure) > 0) {
       ticks_beneath += 1
-      expect is_painted_at(village.contest, height(notch))
+      expect is_bar_painted_at(village.contest, height(notch))
     }
   }
 
@@ -73,7 +73,7 @@ test "everyone on the green is painted once, whether or not it's their turn" {
 }
 
 fn is_drawn_over(upper: Figure, lower: Figure) -> Bool {
-  (left, right, bottom, top) = extent(lower)
+  Extent { left, right, bottom, top } = extent(lower)
   upper.marks.any(mark => {
     nearby = mark.points.filter(point => left < point.x < right and bottom < point.y < top)
     nearby.any(point => lower.marks.any(it => covers(it, point)))
@@ -109,7 +109,7 @@ test "nothing on the green is painted on a bar that's up, except its posts" {
     contest = village.contest
 
     // At a wedding it's still sliding down.
-    if contest.bar != :up or not is_painted_at(contest, height(contest.notch)) { continue }
+    if contest.bar != :up or not is_bar_painted_at(contest, height(contest.notch)) { continue }
     on_the_bar = figures_on_the_green(village).filter(figure => touches(figure, contest.notch))
     expect on_the_bar.size == 3
     expect on_the_bar == [

@@ -3,9 +3,9 @@ import ../rules/calendar { noon }
 import ../rules/cast { Who }
 import ../rules/contest { contest_at }
 import ../rules/icicles { full_grown }
+import ../testing/figures { Extent, extent }
 import ../village/village { wait_until }
 import ./green { figures_on_the_green }
-import ./striped_bar { extent }
 
 test "each icicle is painted from the bar's underside to its tip, and just fills its box" {
   notch: Notch = each(1, 2, 15, last_notch)
@@ -15,7 +15,7 @@ test "each icicle is painted from the bar's underside to its tip, and just fills
     contest.tend_icicles(:december, hour)
     figure = painted_icicles(contest)
     for i, box in icicles(notch, hour) {
-      (left, right, bottom, top) = extent(Figure { marks: [figure.marks[i]] })
+      Extent { left, right, bottom, top } = extent(Figure { marks: [figure.marks[i]] })
       expect left == box.left and right == box.right
       expect bottom == box.bottom and top == height(notch) - 1
     }
@@ -54,14 +54,14 @@ test "springs shatter the icicles, which begin from nothing once the bar is back
       expect figures_on_the_green(village).has(scatter)
     }
 
-    if village.contest.bar == :fallen(19) { expect extent(scatter).3 < 15_000 }
+    if village.contest.bar == :fallen(19) { expect extent(scatter).top < 15_000 }
     village.tick()
   }
 
   expect ticks_scattered == 20 and shards(village.contest).inked().marks.is_empty()
   expect village.contest.ribbons[ribbons..].map(it => (it.scheme, it.verdict))
     == [(:springs, :knocked)]
-  (_, _, bottom, top) = extent(painted_icicles(village.contest))
+  Extent { bottom, top, .. } = extent(painted_icicles(village.contest))
   expect top == 95_999 and top - bottom < 100
 }
 
