@@ -5,8 +5,10 @@ import ../rules/bar { touches }
 import ../rules/calendar { Month }
 import ../rules/figure { Point }
 import ../rules/fill { covers }
+import ../testing/steering { about_to, finish_go }
+import ../testing/tapping { Tapper }
 import ../village/places { home }
-import ../village/village { about_to, finish_go, village_at }
+import ../village/village { village_at }
 import ./green { figures_on_the_green }
 
 test "a tap finds whoever is drawn there" {
@@ -61,10 +63,9 @@ fn has_wax_at(figure: Figure, target: Point, slack: F64) -> Bool {
 test "in any crowd, a tap on someone's wax finds whoever is painted on top" {
   set_time_limit(3m)
   seed = each(1..=2)
-  var dice = random.new(seed), village = Village(seed), overlaps = 0
+  var tapper = Tapper(seed, 0.02), dice = random.new(seed), village = Village(seed), overlaps = 0
   while village.day < 12 {
-    village.send(village.residents[dice.below(village.residents.size)].who)
-    for _ in 0..120 { village.tick() }
+    for _ in 0..120 { tapper.tap_and_tick(edit village) }
     cast = as_painted(village).filter(((who, _)) => village.can_send(who))
     for (_, figure) in cast {
       points = figure.marks.flat_map(mark => mark.points)
@@ -88,13 +89,11 @@ test "in any crowd, a tap on someone's wax finds whoever is painted on top" {
 test "nobody brushes the bar on the way to a turn, or on the way home" {
   set_time_limit(3m)
   (seed, notch) = each((1, 1), (2, 1), (3, 4), (4, 40))
-  var dice = random.new(seed), village = village_at(notch, seed)
+  var village = village_at(notch, seed)
+  var tapper = Tapper(seed, 0.01), skygazer = Tapper(-seed, 0.01, among: [:sun, :moon])
   while village.day < 13 {
-    if dice.chance(0.01) { village.send(Who.all[dice.below(Who.all.size)]) }
-    if dice.chance(0.01) {
-      village.send(if dice.chance(0.5) { :sun } else { :moon })
-    }
-
+    tapper.tap(edit village)
+    skygazer.tap(edit village)
     village.tick()
     for it in bystanders(village).filter(it => it.spot.0.abs() < 230.0) {
       expect not touches(standing(village, it), village.contest.notch)

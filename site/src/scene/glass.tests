@@ -1,11 +1,12 @@
-import random
 import ../crayon/sketch { in_cm, in_units }
 import ../rules/bar { Notch }
 import ../rules/cast { Who }
 import ../rules/figure { Point }
 import ../rules/fill { covers }
 import ../testing/figures { extent }
-import ../village/village { about_to, finish_go, set_off, village_at }
+import ../testing/steering { about_to, finish_go, set_off }
+import ../testing/tapping { Tapper }
+import ../village/village { village_at }
 import ./crowd { who_is_at }
 import ./striped_bar { painted_bar }
 
@@ -29,10 +30,10 @@ fn wait_until_beneath(edit village: Village, who: Who) -> Glass? {
 test "the glass shows whoever goes under at less than 30 cm, and hides neither them nor the bar" {
   set_time_limit(5m)
   notch: Notch = each(1, 5, 6, 7, 15, 9_999)
-  var dice = random.new(notch), village = village_at(notch, notch)
+  var tapper = Tapper(notch, 0.01), village = village_at(notch, notch)
   var was_missed = false, was_held_up = false, flat_goes = 0
   while village.day < 24 {
-    if dice.chance(0.01) { village.send(Who.all[dice.below(Who.all.size)]) }
+    tapper.tap(edit village)
     runner = village.contest.attempts.first_where(it => it.run.who is not :sunflowers | :snowman)
     attempt = runner else {
       expect glass_over(village) is none

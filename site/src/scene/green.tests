@@ -1,12 +1,12 @@
-import random
 import ../rules/bar { fits_beneath, height, touches }
 import ../rules/calendar { Weather }
-import ../rules/cast { Who }
 import ../rules/fill { covers }
 import ../rules/flatness { top_between_ends }
 import ../rules/scheme { Scheme }
 import ../testing/figures { Extent, extent, is_bar_painted_at }
-import ../village/village { about_to, village_at }
+import ../testing/steering { about_to }
+import ../testing/tapping { Tapper, tick_busily }
+import ../village/village { village_at }
 import ./glass { glass_over }
 
 test "a creeper stays clear while the bar falls past it, lies in front of it and is put back" {
@@ -14,9 +14,9 @@ test "a creeper stays clear while the bar falls past it, lies in front of it and
   var falling = 0, lying = 0, lifting = 0
   notch = each(1, 3, 15)
   for seed in 1..=3 {
-    var dice = random.new(seed), village = village_at(notch, seed)
+    var tapper = Tapper(seed, 0.01, among: [:postman]), village = village_at(notch, seed)
     while village.day < 12 {
-      if seed == 3 and dice.chance(0.01) { village.send(:postman) }
+      if seed == 3 { tapper.tap(edit village) }
       village.tick()
       contest = village.contest
       creeper = contest.attempts.first_where(it => it.run.pace == :creeping) else continue
@@ -84,12 +84,7 @@ test "only the cast are painted over anyone who is standing still, even in the b
   set_time_limit(3m)
   var village = Village(1)
   while village.day < 25 {
-    for _ in 0..150 {
-      if village.hour == 519 { village.send(:sun) }
-      village.send(:grandmother)
-      village.tick()
-    }
-
+    for _ in 0..150 { tick_busily(edit village) }
     figures = figures_on_the_green(village)
     crowd = far_side(village) + near_side(village)
     cast = crowd.map(it => standing(village, it)) + village.contest.attempts.map(it => it.figure)
@@ -160,10 +155,9 @@ test "nothing hides the shrunken postman as he passes the bottle, and the glass 
 test "whoever is tapped, nobody is painted against an icicle, and the icicles are always painted" {
   set_time_limit(5m)
   notch = each(1, 2, 6, 15, 9_999)
-  var dice = random.new(notch), village = village_at(notch, notch), ticks_beneath = 0
+  var tapper = Tapper(notch, 0.005), village = village_at(notch, notch), ticks_beneath = 0
   while village.day < 10 {
-    if dice.chance(0.005) { village.send(Who.all[dice.below(Who.all.size)]) }
-    village.tick()
+    tapper.tap_and_tick(edit village)
     ice = painted_icicles(village.contest)
     if ice.marks.is_empty() { continue }
     if village.ticks % 20 == 0 { expect figures_on_the_green(village).has(ice) }

@@ -4,7 +4,7 @@ import ../rules/cast { Who }
 import ../rules/contest { contest_at }
 import ../rules/icicles { full_grown }
 import ../testing/figures { Extent, extent }
-import ../village/village { wait_until }
+import ../testing/steering { wait_until }
 import ./green { figures_on_the_green }
 
 test "each icicle is painted from the bar's underside to its tip, and just fills its box" {

@@ -2,6 +2,7 @@ import ../crayon/curves { distance }
 import ../rules/bar { touches }
 import ../rules/cast { Who }
 import ../rules/fill { covers }
+import ../testing/tapping { just_before_dusk, tick_busily }
 import ../village/village { Village }
 import ./crowd { standing }
 import ./green { figures_on_the_green }
@@ -45,15 +46,10 @@ test "as long as there's room, no ribbon hides another's knot or trails on the b
 
 test "the busiest year has room for all its ribbons, and they're all painted" {
   set_time_limit(5m)
-
-  // Grandmother never keeps anyone waiting for the birds, and a late sun holds up the evening.
   var village = Village(1), fullest = Village(1)
-  (sun_at, other) = (each(480, 519), each(Who.grandmother, Who.geese))
+  (sun_at, other) = (each(480, just_before_dusk), each(Who.grandmother, Who.geese))
   while village.day < 26 {
-    if village.hour == sun_at { village.send(:sun) }
-    village.send(:grandmother)
-    village.send(other)
-    village.tick()
+    tick_busily(edit village, sun_at: sun_at, other: other)
     if village.contest.ribbons.size > fullest.contest.ribbons.size { fullest = village }
   }
 
@@ -68,12 +64,7 @@ test "the busiest year has room for all its ribbons, and they're all painted" {
 test "no ribbon hangs over the vicar at the wedding that ends a busy year" {
   set_time_limit(120s)
   var village = Village(1)
-  while village.contest.ribbons.size < 88 {
-    if village.hour == 519 { village.send(:sun) }
-    village.send(:grandmother)
-    village.tick()
-  }
-
+  while village.contest.ribbons.size < 88 { tick_busily(edit village) }
   vicar = standing(village, village.resident(:vicar) else panic("no vicar"))
   figures = figures_on_the_green(village)
   later = figures[(figures.find(vicar) else panic("he isn't painted")) + 1..]

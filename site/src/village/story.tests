@@ -1,8 +1,8 @@
-import random
 import ../rules/bar { fits_beneath }
 import ../rules/attempt { Verdict }
 import ../rules/calendar { Hour, Month }
-import ./village { about_to, finish_go, have_a_go, set_off, wait_until }
+import ../testing/steering { about_to, finish_go, have_a_go, set_off, wait_until }
+import ../testing/tapping { Tapper }
 
 test "the caption doesn't say that the bar stays up while it lies on the grass" {
   var village = Village(1)
@@ -25,20 +25,12 @@ test "the scarecrow isn't said to go over, when his hat gets there just before h
   expect caption(village) == "The scarecrow has no backbone, which ought to help."
 }
 
-fn tap_and_tick(edit village: Village, edit dice: random.Rng) {
-  if dice.chance(0.005) {
-    village.send(village.residents[dice.below(village.residents.size)].who)
-  }
-
-  village.tick()
-}
-
 test "no caption for a bar that's up is shown while it's down, except a creeper's" {
   set_time_limit(3m)
   seed = each(1..=2)
-  var village = Village(seed), dice = random.new(seed), was_up = Map<Text, Bool>()
+  var village = Village(seed), tapper = Tapper(seed, 0.01), was_up = Map<Text, Bool>()
   while village.day < 24 {
-    tap_and_tick(edit village, edit dice)
+    tapper.tap_and_tick(edit village)
     if village.contest.attempts.map(it => it.run.pace) == [:creeping] { continue }
     is_up = village.contest.bar == :up
     expect was_up.get_or_insert(caption(village), is_up) == is_up
@@ -51,13 +43,13 @@ test "someone is said to go over just when that's how their go ends" {
   set_time_limit(3m)
   var leaps = 0, near_things = 0
   for seed in 1..=2 {
-    var village = Village(seed), dice = random.new(seed), was_said = false
+    var village = Village(seed), tapper = Tapper(seed, 0.01), was_said = false
     while village.day < 48 {
       village.send(:hare)
       village.send(:scarecrow)
       if village.month() == :december { village.send(:snowman) }
       runner = village.contest.attempts.first_where(it => it.run.pace != :creeping)
-      tap_and_tick(edit village, edit dice)
+      tapper.tap_and_tick(edit village)
       attempt = runner else continue
       who = attempt.run.who
       if attempt.verdict == :went_over and who != :hare { near_things += 1 }

@@ -1,22 +1,11 @@
 import ../rules/attempt { Verdict }
 import ../rules/bar { Notch, last_notch }
 import ../rules/contest { contest_at }
-import ../rules/figure { Figure }
-import ../rules/icicles { brushes, longest, next_growth }
+import ../rules/icicles { longest }
 import ../rules/scheme { Scheme }
-
-// A finished attempt. `top` is the highest that any of its wax came between the bar's ends.
-data Go {
-  ribbon: Ribbon,
-  began: Int,
-  began_at: Hour,
-  ended: Int,
-  first_tick: Int,
-  last_tick: Int,
-  top: Int,
-}
-
-pub data Tap { after: u8, who: Who }
+import ../testing/steering { finish_go, have_a_go, wait_until }
+import ../testing/tapping { Tapper }
+import ../testing/watching { Go, first_go, watch }
 
 // A village whose opening wedding takes the bar down to this notch, to save waiting years for it.
 pub fn village_at(notch: Notch, seed: Int) -> Village {
@@ -26,79 +15,6 @@ pub fn village_at(notch: Notch, seed: Int) -> Village {
 // A village whose calendar has jumped ahead, with nothing else changed.
 pub fn village_on(day: Int, hour: Hour, seed: Int) -> Village {
   Village { ..Village(seed), day, hour }
-}
-
-fn top_between_posts(figure: Figure) -> Int {
-  var top = 0
-  for mark in figure.marks {
-    for point in mark.points {
-      if point.x.abs() <= 76_000 { top = max(top, point.y + mark.radius) }
-    }
-  }
-
-  top
-}
-
-// Watches until a day dawns, making the taps over and over, and notes each attempt.
-fn watch(edit village: Village, until: Int, taps: [Tap] = []) -> List<Go> {
-  var goes = List<Go>(), starts = Map<Who, (Int, Hour, Int)>(), tops = Map<Who, Int>()
-  var taps_made = 0, waited = 0
-  while village.day < until {
-    expect village.ticks < 2000 * until
-    waited += 1
-    if not taps.is_empty() and waited > taps[taps_made % taps.size].after {
-      village.send(taps[taps_made % taps.size].who)
-      taps_made += 1
-      waited = 0
-    }
-
-    before = village.contest.attempts.map(attempt => attempt.run)
-    earlier = village.contest
-    village.tick()
-    expect_only_a_touch_drops_the_bar(earlier, village)
-    expect_bystanders_keep_away(village)
-    for attempt in village.contest.attempts {
-      who = attempt.run.who
-      if not starts.has(who) { starts[who] = (village.day, village.hour, village.ticks) }
-      tops[who] = max(tops.get(who) else 0, top_between_posts(attempt.figure))
-    }
-
-    for run in before.filter(run => village.contest.find(run.who) is none) {
-      who = run.who
-      expect village.resident(who)?.side() == run.from.opposite()
-      ribbon = village.contest.ribbons.last_where(it => it.who == who) else panic("no ribbon")
-      (began, began_at, first_tick) = starts.swap_remove(who) else panic("no start")
-      goes.push(Go {
-        ribbon,
-        began,
-        began_at,
-        ended: village.day,
-        first_tick,
-        last_tick: village.ticks,
-        top: tops.swap_remove(who) else 0,
-      })
-    }
-  }
-
-  goes
-}
-
-fn expect_only_a_touch_drops_the_bar(earlier: Contest, village: Village) {
-  if earlier.bar is :fallen(_) { return }
-  (now, ice) = (village.contest, next_growth(earlier.ice, village.month(), village.hour))
-  expect (now.bar is :fallen(_)) == now.attempts.any(it => {
-    bar.touches(it.figure, now.notch) or (earlier.bar == :up and brushes(it.figure, now.notch, ice))
-  })
-}
-
-fn expect_bystanders_keep_away(village: Village) {
-  for it in village.residents {
-    expect village.contest.find(it.who) is not none or it.spot.0.abs() > 180.0 or it.spot.1 > 140.0
-  }
-}
-
-fn first_go(goes: [Go], who: Who) -> Go {
-  goes.first_where(go => go.ribbon.who == who) else panic("{who.title} never had a go")
 }
 
 test "left alone, a year goes as the story says" {
@@ -148,27 +64,19 @@ fn her_margins(goes: [Go]) -> List<Int> {
   margins
 }
 
-pub fn random_taps(seed: Int, longest_wait: u8) -> List<Tap> {
-  var dice = random.new(seed)
-  List.filled_by(60, _ => Tap {
-    after: u8(dice.below(1 + Int(longest_wait))),
-    who: Who.all[dice.below(Who.all.size)],
-  })
-}
-
 test "she goes flatter by a centimeter or more, through three weddings, tapped or not" {
   set_time_limit(5m)
   seed = each(1..=3)
   var village = Village(seed)
-  taps: List<Tap> = if each(false, true) { random_taps(seed, 200) } else { [] }
-  margins = her_margins(watch(edit village, 25, taps: taps))
+  tapper = Tapper(seed, each(0.0, 0.01))
+  margins = her_margins(watch(edit village, 25, tapper: tapper))
   expect margins.size > 10 and margins.all(margin => margin > 1_000)
 }
 
 test "she still goes flatter when the bar is so low that everyone is a smear" {
   set_time_limit(5m)
   var village = village_at(each(30, 9_000, last_notch), 1)
-  margins = her_margins(watch(edit village, 14, taps: random_taps(1, 199)))
+  margins = her_margins(watch(edit village, 14, tapper: Tapper(1, 0.01)))
   expect margins.size > 5 and margins.all(margin => margin > 0)
 }
 
@@ -186,9 +94,9 @@ test "at a wedding she goes flatter than the dog, who was sent that morning" {
 
 test "whoever is tapped, the rules hold and Grandmother misses no morning and no wedding" {
   set_time_limit(5m)
-  seed = each(0..4)
+  (seed, chance) = each((0, 1.0), (1, 0.025), (2, 0.0125), (3, 0.0085))
   var village = Village(seed)
-  goes = watch(edit village, 13, taps: random_taps(seed, u8(80 * seed)))
+  goes = watch(edit village, 13, tapper: Tapper(seed, chance))
   for go in goes {
     if go.ribbon.verdict == :cleared { expect 0 < go.top < bar.height(go.ribbon.notch) }
   }
@@ -203,8 +111,8 @@ test "whoever is tapped, the rules hold and Grandmother misses no morning and no
 test "tapping one of the cast without a break can't stop the days" {
   var village = Village(1)
   who = each(Who.sun, Who.moon, Who.grandmother)
-  expect watch(edit village, 3, taps: [Tap { after: 0, who }]).count(go => go.ribbon.who == who)
-    >= 2
+  goes = watch(edit village, 3, tapper: Tapper(1, 1.0, among: [who]))
+  expect goes.count(go => go.ribbon.who == who) >= 2
 }
 
 test "a snowman who is hurried knocks the bar off, and then does it his own way" {
@@ -241,7 +149,7 @@ test "a seed and the same taps give the same year again, and another seed gives 
   set_time_limit(120s)
   years = [7, 7, 8].map(seed => {
     var village = Village(seed)
-    watch(edit village, 12, taps: random_taps(1, 200)).map(go => go.ribbon)
+    watch(edit village, 12, tapper: Tapper(1, 0.01)).map(go => go.ribbon)
   })
 
   expect years[0] == years[1] and years[0] != years[2]
@@ -280,40 +188,6 @@ test "at a low notch, the postman's letters don't stick through a bar that stays
   }
 }
 
-// Sends someone, and waits for their ribbon.
-pub fn have_a_go(edit village: Village, who: Who) -> Ribbon {
-  set_off(edit village, who)
-  finish_go(edit village, who)
-}
-
-pub fn set_off(edit village: Village, who: Who) {
-  while village.contest.find(who) is none {
-    village.send(who)
-    village.tick()
-  }
-}
-
-pub fn finish_go(edit village: Village, who: Who) -> Ribbon {
-  while village.contest.find(who) is none { village.tick() }
-  while village.contest.find(who) is not none { village.tick() }
-  village.contest.ribbons.last_where(it => it.who == who) else panic("no ribbon")
-}
-
-// Tries seed after seed for a go that ends this way, and gives the village as that go begins.
-pub fn about_to(who: Who, scheme: Scheme?, verdict: Verdict, notch: Notch = 1) -> Village {
-  for seed in 1..100 {
-    var village = village_at(notch, seed)
-    for _ in 0..6 {
-      set_off(edit village, who)
-      start = copy village
-      ribbon = finish_go(edit village, who)
-      if ribbon.scheme == scheme and ribbon.verdict == verdict { return start }
-    }
-  }
-
-  panic("no seed has such a go")
-}
-
 // This knows people by their names, and nothing of how the contest remembers them.
 fn goes_by_name(goes: [Go], seed: Int) -> Map<Text, List<Ribbon>> {
   var by_name = Map<Text, List<Ribbon>>()
@@ -335,8 +209,8 @@ test "over eight years, a go has a scheme just when their last failed, and the s
   set_time_limit(5m)
   seed = each(1, 2, 7)
   var village = Village(seed), most_schemes = 0
-  taps: List<Tap> = if seed == 7 { [] } else { random_taps(seed, 200) }
-  for name, ribbons in goes_by_name(watch(edit village, 8 * 12, taps: taps), seed) {
+  tapper = Tapper(seed, if seed == 7 { 0.0 } else { 0.01 })
+  for name, ribbons in goes_by_name(watch(edit village, 8 * 12, tapper: tapper), seed) {
     is_schemer = name is not "Grandmother" | "Sunflowers" | "Snowman"
     for i, ribbon in ribbons {
       has_failed = i > 0 and ribbons[i - 1].verdict != :cleared
@@ -457,10 +331,6 @@ test "at each of the first 15 notches, every scheme sometimes knocks and sometim
   }
 }
 
-pub fn wait_until(edit village: Village, day: Int, hour: Hour) {
-  while (village.day, village.hour) < (day, hour) { village.tick() }
-}
-
 fn longest_icicle(village: Village) -> Int { longest(village.contest.notch, village.contest.ice) }
 
 test "the bar is bare on November's night, at noon in March and at the second wedding" {
@@ -484,9 +354,9 @@ test "on December's night the longest icicle is 24 cm, and a year later it's 17"
 test "whoever is tapped, icicles grow for as long as the bar has been up in winter, and then thaw" {
   set_time_limit(5m)
   seed = each(1..=3)
-  var dice = random.new(seed), village = Village(seed), ticks_up = 0, falls = 0
+  var tapper = Tapper(seed, 0.004), village = Village(seed), ticks_up = 0, falls = 0
   while village.day < 25 {
-    if dice.chance(0.004) { village.send(Who.all[dice.below(Who.all.size)]) }
+    tapper.tap(edit village)
     before = village.contest.ice
     village.tick()
     (month, ice, is_up) = (village.month(), village.contest.ice, village.contest.bar == :up)
