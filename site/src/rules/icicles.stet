@@ -1,14 +1,12 @@
 // The icicles on the bar: when they grow, where they hang, and what it means to brush one.
-import ./bar {
-  Notch, a_touch_is_wax_on_the_bar, enters, fits_beneath, half_length, height, touches,
-}
+import ./area { Area, enters, larger_area_is_entered_too }
+import ./bar { Notch, a_touch_is_wax_on_the_bar, fits_beneath, half_length, height, touches }
 import ./calendar { Hour, Month, day_length, noon }
-import ./figure { Figure, Mark, Point, Radius }
-import ./fill { all_or_none_is_covered, covers }
+import ./figure { Figure, Mark, Point }
 import ./flatness {
   Level, ironed, is_only_pressed, mark_is_only_pressed, mark_stays_below, stays_below,
 }
-import ./zone { Fraction, Zone, holds_spot, no_crossing_is_made_up, no_spot_is_missed, way_in }
+import ./wax { has_wax_in, wax_is_found }
 
 pub const full_grown = day_length / 3
 
@@ -66,7 +64,7 @@ pub fn longest(notch: Notch, growth: Growth) -> Int {
 }
 
 // The slim box that each icicle is drawn in.
-pub fn icicles(notch: Notch, growth: Growth) -> List<Zone> {
+pub fn icicles(notch: Notch, growth: Growth) -> List<Area> {
   claim result.size == if growth == 0 { 0 } else { 7 }
   claim every box in result {
     box.top == height(notch)
@@ -77,10 +75,10 @@ pub fn icicles(notch: Notch, growth: Growth) -> List<Zone> {
   if growth == 0 { [] } else { row.map(icicle => icicle.box(notch, growth)) }
 }
 
-fn Icicle.box(self, notch: Notch, growth: Growth) -> Zone {
+fn Icicle.box(self, notch: Notch, growth: Growth) -> Area {
   length = longest(notch, growth) * @percent / 100
   half_width = min(length, 2_500 + length / 8)
-  Zone {
+  Area {
     left: @x - half_width,
     right: @x + half_width,
     bottom: height(notch) - length,
@@ -94,17 +92,7 @@ pub fn brushes(figure: Figure, notch: Notch, growth: Growth) -> Bool {
 }
 
 fn mark_brushes(mark: Mark, notch: Notch, growth: Growth) -> Bool {
-  growth > 0 and row.any(icicle => enters(mark, widened(icicle.box(notch, growth), mark.radius)))
-}
-
-// A crayon of this radius leaves wax in the box if its middle comes in here.
-fn widened(box: Zone, radius: Radius) -> Zone {
-  Zone {
-    left: box.left - radius,
-    right: box.right + radius,
-    bottom: box.bottom - radius,
-    top: box.top + radius,
-  }
+  growth > 0 and row.any(icicle => enters(mark, icicle.box(notch, growth)))
 }
 
 // Any mark of Grandmother's that would brush an icicle is ironed down below the longest.
@@ -141,57 +129,9 @@ pub proof fn a_brush_is_wax_on_an_icicle(figure: Figure, notch: Notch, growth: G
 
   a_touch_is_wax_on_the_bar(figure, notch)
   prove every mark in figure.marks {
-    every box in icicles(notch, growth) {
-      has_wax_in(mark, box) == enters(mark, widened(box, mark.radius))
-    }
+    every box in icicles(notch, growth) { has_wax_in(mark, box) == enters(mark, box) }
   } by {
-    wax_is_found(mark, box)
-  }
-}
-
-// The crayon's square tip reaches into the box somewhere along a stroke, or a shape colors some in.
-spec fn has_wax_in(mark: Mark, box: Zone) -> Bool {
-  (any i in 0..mark.points.size {
-    any along: Fraction { tip_reaches(mark, i, along, box) }
-  }) or any spot: Point { box.has(spot) and covers(mark, spot) }
-}
-
-spec fn tip_reaches(mark: Mark, i: Int, along: Fraction, box: Zone) -> Bool {
-  if not 0 <= i < mark.points.size { return false }
-  (from, to, part, whole) = (mark.points[i], mark.point_after(i), along.part, along.whole)
-  x = from.x * whole + (to.x - from.x) * part
-  y = from.y * whole + (to.y - from.y) * part
-  0 <= part <= whole
-    and whole > 0
-    and (box.left - mark.radius) * whole <= x <= (box.right + mark.radius) * whole
-    and (box.bottom - mark.radius) * whole <= y <= (box.top + mark.radius) * whole
-}
-
-proof fn wax_is_found(mark: Mark, box: Zone) {
-  require -half_length < box.left < box.right < half_length and 0 <= box.bottom < box.top <= 180_001
-  require not covers(mark, Point { x: box.left, y: box.top })
-  claim has_wax_in(mark, box) == enters(mark, widened(box, mark.radius))
-
-  zone = widened(box, mark.radius)
-  prove every i in 0..mark.points.size {
-    zone.is_crossed(mark.points[i], mark.point_after(i))
-      == any along: Fraction { tip_reaches(mark, i, along, box) }
-  } by {
-    (from, to) = (mark.points[i], mark.point_after(i))
-    if zone.is_crossed(from, to) { no_crossing_is_made_up(zone, from, to) }
-    prove every along: Fraction {
-      if tip_reaches(mark, i, along, box) { zone.is_crossed(from, to) }
-    } by {
-      no_spot_is_missed(zone, from, to, along)
-    }
-  }
-
-  if not enters(mark, zone) {
-    prove every spot: Point {
-      if box.has(spot) { not covers(mark, spot) }
-    } by {
-      all_or_none_is_covered(mark, zone, spot, Point { x: box.left, y: box.top })
-    }
+    wax_is_found(mark, box, Point { x: box.left, y: box.top })
   }
 }
 
@@ -208,31 +148,9 @@ pub proof fn longer_icicles_are_brushed_too(
   prove longest(notch, less) <= longest(notch, more)
   prove every mark in figure.marks {
     every icicle in row {
-      if enters(mark, widened(icicle.box(notch, less), mark.radius)) {
-        enters(mark, widened(icicle.box(notch, more), mark.radius))
-      }
+      if enters(mark, icicle.box(notch, less)) { enters(mark, icicle.box(notch, more)) }
     }
   } by {
-    larger_zone_is_entered_too(
-      mark,
-      widened(icicle.box(notch, less), mark.radius),
-      widened(icicle.box(notch, more), mark.radius),
-    )
-  }
-}
-
-proof fn larger_zone_is_entered_too(mark: Mark, inner: Zone, outer: Zone) {
-  require outer.left <= inner.left <= inner.right <= outer.right
-  require outer.bottom <= inner.bottom <= inner.top <= outer.top
-  claim if enters(mark, inner) { enters(mark, outer) }
-
-  prove every i in 0..mark.points.size {
-    if inner.is_crossed(mark.points[i], mark.point_after(i)) {
-      outer.is_crossed(mark.points[i], mark.point_after(i))
-    }
-  } by {
-    (from, to) = (mark.points[i], mark.point_after(i))
-    no_crossing_is_made_up(inner, from, to)
-    no_spot_is_missed(outer, from, to, way_in(inner, from, to))
+    larger_area_is_entered_too(mark, icicle.box(notch, less), icicle.box(notch, more))
   }
 }

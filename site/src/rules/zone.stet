@@ -100,11 +100,6 @@ spec fn departure(from: Int, to: Int, low: Int, high: Int) -> Fraction {
 
 spec fn is_no_later(a: Fraction, b: Fraction) -> Bool { a.part * b.whole <= b.part * a.whole }
 
-pub proof fn taller_zone_is_crossed_too(zone: Zone, top: Edge, from: Point, to: Point) {
-  require zone.bottom <= zone.top <= top
-  claim if zone.is_crossed(from, to) { Zone { ..zone, top }.is_crossed(from, to) }
-}
-
 // A stroke that misses a zone goes over every spot of it that it passes, or else under every one.
 pub proof fn missed_zone_is_to_one_side(zone: Zone, from: Point, to: Point, spot: Point) {
   require not zone.is_crossed(from, to)

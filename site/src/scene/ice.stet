@@ -1,10 +1,10 @@
 // The icicles as they're painted, and what falls from them.
 import ../crayon/curves { jitter, mix, ramp }
 import ../crayon/sketch { Sketch, in_cm }
+import ../rules/area { Area }
 import ../rules/contest { Contest }
 import ../rules/figure { Figure, Mark, Point }
 import ../rules/icicles { icicles }
-import ../rules/zone { Zone }
 import ../village/village { Village }
 
 // These are in ticks.
@@ -21,7 +21,7 @@ pub fn painted_icicles(contest: Contest) -> Figure {
 }
 
 // None of its wax strays outside the box, and its tip reaches the bottom.
-spec fn hangs_in(mark: Mark, box: Zone) -> Bool {
+spec fn hangs_in(mark: Mark, box: Area) -> Bool {
   (every point in mark.points {
     box.left + mark.radius <= point.x <= box.right - mark.radius
       and box.bottom + mark.radius <= point.y <= box.top - mark.radius
@@ -29,7 +29,7 @@ spec fn hangs_in(mark: Mark, box: Zone) -> Bool {
 }
 
 // It tapers unevenly from the bar's underside to the bottom of its box.
-fn spike(box: Zone) -> Mark {
+fn spike(box: Area) -> Mark {
   length = box.top - box.bottom
   radius = min(length / 4, 900)
   (middle, root) = ((box.left + box.right) / 2, box.top - radius - 1)
