@@ -1,9 +1,10 @@
 // One go at the bar. It's judged by nothing but its drawing, one frame at a time.
-import ./bar { Notch, fits_beneath, height, pressed_under, touches, what_fits_does_not_touch }
+import ./bar { Notch, fits_beneath, height, touches, what_fits_does_not_touch }
 import ./cast { Entrant, Sweetheart, Who }
 import ./figure { Figure }
-import ./flatness { Level, is_only_pressed, pressed_below, sky_high, stays_below, top_between_ends }
-import ./icicles { Growth, brushes, longest, pressed_under_ice }
+import ./flatness { Level, sky_high, stays_below, top_between_ends }
+import ./icicles { Growth, brushes, longest }
+import ./pressing { is_only_pressed, pressed }
 import ./scheme { Scheme }
 
 // The way from one side of the bar to the other has this many steps.
@@ -93,11 +94,7 @@ pub fn Attempt.advance(edit self, take drawing: Figure, ice: Growth = 0) -> Bool
       and not brushes(@figure, @notch, ice))
   claim (@verdict == :knocked) == (old @verdict == :knocked or result)
 
-  figure = if @run.who == :grandmother {
-    pressed_under_ice(pressed_under(pressed_below(drawing, @to_beat), @notch), @notch, ice)
-  } else {
-    drawing
-  }
+  figure = if @run.who == :grandmother { pressed(drawing, @to_beat, @notch, ice) } else { drawing }
 
   proof what_fits_does_not_touch(figure, @notch)
   fits = fits_beneath(figure, @notch)

@@ -2,9 +2,6 @@
 import ./area { Area, enters, larger_area_is_entered_too }
 import ./figure { Coordinate, Figure, Mark, Point, farthest }
 import ./fill { covers }
-import ./flatness {
-  Level, ironed, is_only_pressed, mark_is_only_pressed, mark_stays_below, stays_below,
-}
 
 part contact
 
@@ -42,29 +39,7 @@ fn middle(notch: Notch) -> Point { Point { x: 0, y: height(notch) } }
 
 // Whether all of the figure that's between the bar's ends is lower than the bar.
 pub fn fits_beneath(figure: Figure, notch: Notch) -> Bool {
-  figure.marks.all(mark => not enters(mark, on_or_over_bar(notch)))
+  figure.marks.all(mark => mark_fits(mark, notch))
 }
 
-// Grandmother's secret. Any mark that wouldn't fit is ironed down until it does.
-pub fn pressed_under(figure: Figure, notch: Notch) -> Figure {
-  claim fits_beneath(result, notch)
-  claim is_only_pressed(result, figure, height(notch))
-  claim if fits_beneath(figure, notch) { result == figure }
-  claim every level: Level {
-    if stays_below(figure, level) { stays_below(result, level) }
-  }
-
-  Figure { marks: figure.marks.map(mark => pressed_mark(mark, notch)) }
-}
-
-fn pressed_mark(mark: Mark, notch: Notch) -> Mark {
-  claim not enters(result, on_or_over_bar(notch))
-  claim mark_is_only_pressed(result, mark, height(notch))
-  claim enters(mark, on_or_over_bar(notch)) or result == mark
-  claim every level: Level {
-    if mark_stays_below(mark, level) { mark_stays_below(result, level) }
-  }
-
-  if not enters(mark, on_or_over_bar(notch)) { return mark }
-  ironed(mark, height(notch))
-}
+pub fn mark_fits(mark: Mark, notch: Notch) -> Bool { not enters(mark, on_or_over_bar(notch)) }

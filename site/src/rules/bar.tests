@@ -54,8 +54,3 @@ test "a hoop around the bar doesn't touch it, and nor does a filled arch over it
   ]
   expect not touches(drawn(arch, style: :shape), 1)
 }
-
-test "pressing lowers only what's in the way" {
-  expect pressed_under(stick(140_000), 1) == stick(94_999)
-  expect pressed_under(stick(50_000), 1) == stick(50_000)
-}

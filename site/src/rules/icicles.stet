@@ -1,11 +1,8 @@
 // The icicles on the bar: when they grow, where they hang, and what it means to brush one.
 import ./area { Area, enters, larger_area_is_entered_too }
-import ./bar { Notch, a_touch_is_wax_on_the_bar, fits_beneath, half_length, height, touches }
+import ./bar { Notch, a_touch_is_wax_on_the_bar, half_length, height, touches }
 import ./calendar { Hour, Month, day_length, noon }
 import ./figure { Figure, Mark, Point }
-import ./flatness {
-  Level, ironed, is_only_pressed, mark_is_only_pressed, mark_stays_below, stays_below,
-}
 import ./wax { has_wax_in, wax_is_found }
 
 pub const full_grown = day_length / 3
@@ -91,33 +88,8 @@ pub fn brushes(figure: Figure, notch: Notch, growth: Growth) -> Bool {
   figure.marks.any(mark => mark_brushes(mark, notch, growth))
 }
 
-fn mark_brushes(mark: Mark, notch: Notch, growth: Growth) -> Bool {
+pub fn mark_brushes(mark: Mark, notch: Notch, growth: Growth) -> Bool {
   growth > 0 and row.any(icicle => enters(mark, icicle.box(notch, growth)))
-}
-
-// Any mark of Grandmother's that would brush an icicle is ironed down below the longest.
-pub fn pressed_under_ice(take figure: Figure, notch: Notch, growth: Growth) -> Figure {
-  claim not brushes(result, notch, growth)
-  claim is_only_pressed(result, old figure, height(notch) - longest(notch, growth))
-  claim if fits_beneath(old figure, notch) { fits_beneath(result, notch) }
-  claim every level: Level {
-    if stays_below(old figure, level) { stays_below(result, level) }
-  }
-
-  if not brushes(figure, notch, growth) { return figure }
-  Figure { marks: figure.marks.map(mark => pressed_mark(mark, notch, growth)) }
-}
-
-fn pressed_mark(mark: Mark, notch: Notch, growth: Growth) -> Mark {
-  claim not mark_brushes(result, notch, growth)
-  claim mark_is_only_pressed(result, mark, height(notch) - longest(notch, growth))
-  claim result == mark or every point in result.points { point.y + result.radius < height(notch) }
-  claim every level: Level {
-    if mark_stays_below(mark, level) { mark_stays_below(result, level) }
-  }
-
-  if not mark_brushes(mark, notch, growth) { return mark }
-  ironed(mark, height(notch) - longest(notch, growth))
 }
 
 // Short of touching the bar itself, a figure brushes an icicle just when it has wax in its box.
