@@ -3,7 +3,8 @@ import ./bar { Notch, fits_beneath, height, touches, what_fits_does_not_touch }
 import ./cast { Entrant, Sweetheart, Who }
 import ./figure { Figure }
 import ./flatness { Level, sky_high, stays_below, top_between_ends }
-import ./icicles { Growth, brushes, longest }
+import ./frost { Growth }
+import ./icicles { brushes, longest }
 import ./pressing { is_only_pressed, pressed }
 import ./scheme { Scheme }
 

@@ -6,9 +6,8 @@ import ./calendar { Hour, Month }
 import ./cast { Entrant, Sweetheart, Who }
 import ./figure { Figure }
 import ./flatness { Level, sky_high, top_between_ends }
-import ./icicles {
-  Growth, brushes, full_grown, is_icy, longer_icicles_are_brushed_too, next_growth,
-}
+import ./frost { Growth, full_grown, is_icy, next_growth }
+import ./icicles { brushes, longer_icicles_are_brushed_too }
 import ./scheme { History, Scheme }
 
 // The birds take this many ticks to put the bar back.

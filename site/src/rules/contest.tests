@@ -1,6 +1,6 @@
 import ../testing/figures { stick }
 import ./figure { Coordinate }
-import ./icicles { full_grown }
+import ./frost { full_grown }
 
 fn go_through(edit contest: Contest, drawing: Figure) -> Ribbon {
   loop {

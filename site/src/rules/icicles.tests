@@ -22,18 +22,6 @@ test "the longest grows by the same amount on each tick" {
   }
 }
 
-test "however long they are as March dawns, they shorten on each tick and are gone by noon" {
-  var growth: Growth = each(1, 100, full_grown)
-  for hour in 0..=noon {
-    later = next_growth(growth, :march, hour)
-    expect later < growth or later == 0
-    expect later >= growth - 2
-    growth = later
-  }
-
-  expect growth == 0
-}
-
 test "a stick brushes the longest icicle as soon as its wax reaches the tip" {
   expect brushes(stick(71_000), 1, full_grown) and not brushes(stick(70_999), 1, full_grown)
   expect not brushes(stick(71_000), 1, full_grown - 1) and not brushes(stick(96_000), 1, 0)

@@ -2,7 +2,8 @@
 import ./bar { Notch, fits_beneath, height, mark_fits }
 import ./figure { Figure, Mark, Point }
 import ./flatness { Level, mark_stays_below, stays_below, top_of }
-import ./icicles { Growth, brushes, longest, mark_brushes }
+import ./frost { Growth }
+import ./icicles { brushes, longest, mark_brushes }
 
 // She has three things to get under. Each is measured in its own way, so any one can stop a mark
 // that the others let by. A mark is only ironed for those that do stop it.

@@ -1,6 +1,6 @@
 import ../testing/figures { drawn, stick }
 import ./flatness { sky_high }
-import ./icicles { full_grown }
+import ./frost { full_grown }
 
 test "pressing lowers only what's in the way" {
   expect pressed_under(stick(140_000), :bar(1)) == stick(94_999)

@@ -2,7 +2,7 @@ import ../rules/bar { Notch, height, last_notch, touches }
 import ../rules/calendar { noon }
 import ../rules/cast { Who }
 import ../rules/contest { contest_at }
-import ../rules/icicles { full_grown }
+import ../rules/frost { full_grown }
 import ../testing/figures { Extent, extent }
 import ../testing/steering { wait_until }
 import ./green { figures_on_the_green }

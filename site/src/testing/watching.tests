@@ -5,7 +5,8 @@ import ../rules/calendar { Hour }
 import ../rules/cast { Who }
 import ../rules/contest { Contest, Ribbon }
 import ../rules/figure { Figure }
-import ../rules/icicles { brushes, next_growth }
+import ../rules/frost { next_growth }
+import ../rules/icicles { brushes }
 import ../village/village { Village }
 import ./tapping { Tapper }
 

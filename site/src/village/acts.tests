@@ -3,7 +3,7 @@ import ../rules/attempt { Attempt, Run, Side, Verdict, course }
 import ../rules/bar { Notch, fits_beneath, touches }
 import ../rules/cast { Who }
 import ../rules/figure { Figure }
-import ../rules/icicles { Growth, full_grown }
+import ../rules/frost { Growth, full_grown }
 import ../rules/scheme { Scheme }
 import ./limbo { next_frame }
 import ./places { starting_mark }

@@ -5,7 +5,8 @@ import ../crayon/sketch { Sketch, in_cm }
 import ../rules/attempt { Attempt, Run, course }
 import ../rules/bar
 import ../rules/cast { Who }
-import ../rules/icicles { Growth, longest }
+import ../rules/frost { Growth }
+import ../rules/icicles { longest }
 
 // A run starts this far from the middle of the bar, and ends as far beyond it.
 pub const run_up = 280.0

@@ -11,7 +11,7 @@ import ../rules/calendar {
 }
 import ../rules/cast { Entrant, Sweetheart, Who }
 import ../rules/contest { Contest, Ribbon }
-import ../rules/icicles { is_icy, most_growth }
+import ../rules/frost { is_icy, most_growth }
 import ./acts { act_of }
 import ./limbo { next_frame }
 import ./line { Line }
