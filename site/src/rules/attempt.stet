@@ -34,7 +34,7 @@ pub data Run {
   sweetheart: Sweetheart? = none,
   from: Side = :left,
   pace: Pace = :brisk,
-  // They duck to this many percent of the bar's height.
+  // They duck to this many percent of the room that they think they have.
   aim: u8 = 90,
   is_steady: Bool = true,
   scheme: Scheme? = none,
@@ -79,27 +79,35 @@ pub fn Attempt.rush(edit self) {
 
 // Takes the next stride, looking like `drawing`. Returns whether that touches the bar, of which
 // its icicles are a part.
-pub fn Attempt.advance(edit self, take drawing: Figure, ice: Growth = 0) -> Bool {
-  claim result == (touches(@figure, @notch) or brushes(@figure, @notch, ice))
+pub fn Attempt.advance(edit self, take drawing: Figure, hanging_ice: Growth) -> Bool {
+  claim result == (touches(@figure, @notch) or brushes(@figure, @notch, hanging_ice))
   claim @run == old @run and @notch == old @notch and @step == old @next_step()
   claim if @run.who != :grandmother { @figure == old drawing }
   claim @top == max(old @top, top_between_ends(@figure)) and @to_beat == old @to_beat
 
   // Grandmother never gets under by vanishing, stepping aside or sinking further than she has to.
-  claim is_only_pressed(@figure, old drawing, min(@to_beat, height(@notch) - longest(@notch, ice)))
+  claim is_only_pressed(
+    @figure,
+    old drawing,
+    min(@to_beat, height(@notch) - longest(@notch, hanging_ice)),
+  )
 
   // It stays clear for just as long as every frame fits, and only a touch is ever a knock.
   claim (@verdict == :cleared)
     == (old @verdict == :cleared
       and fits_beneath(@figure, @notch)
-      and not brushes(@figure, @notch, ice))
+      and not brushes(@figure, @notch, hanging_ice))
   claim (@verdict == :knocked) == (old @verdict == :knocked or result)
 
-  figure = if @run.who == :grandmother { pressed(drawing, @to_beat, @notch, ice) } else { drawing }
+  figure = if @run.who == :grandmother {
+    pressed(drawing, @to_beat, @notch, hanging_ice)
+  } else {
+    drawing
+  }
 
   proof what_fits_does_not_touch(figure, @notch)
   fits = fits_beneath(figure, @notch)
-  is_touching = (not fits and touches(figure, @notch)) or brushes(figure, @notch, ice)
+  is_touching = (not fits and touches(figure, @notch)) or brushes(figure, @notch, hanging_ice)
 
   @step = @next_step()
   @top = max(@top, top_between_ends(figure))
@@ -114,7 +122,7 @@ pub fn Attempt.advance(edit self, take drawing: Figure, ice: Growth = 0) -> Bool
 }
 
 // A claim can't call a method that edits, so this gives the attempt as `advance` would leave it.
-pub fn Attempt.advanced(take self, drawing: Figure, ice: Growth) -> Attempt {
-  _ = @advance(drawing, ice: ice)
+pub fn Attempt.advanced(take self, drawing: Figure, hanging_ice: Growth) -> Attempt {
+  _ = @advance(drawing, hanging_ice)
   self
 }

@@ -219,7 +219,7 @@ pub fn Contest.advance(edit self, index: Int, take drawing: Figure) -> Ribbon? {
       }
   }
 
-  is_touching = @attempts[index].advance(drawing, ice: @ice)
+  is_touching = @attempts[index].advance(drawing, @ice)
   if is_touching and @bar is not :fallen(_) {
     @bar = :fallen(0)
     @shattered = replace(edit @ice, 0)

@@ -3,7 +3,6 @@ import ../rules/bar { half_length }
 import ../rules/contest { Contest }
 import ../rules/figure { Figure }
 import ../village/acts { props_of }
-import ../village/limbo { next_frame }
 import ../village/village { Village }
 import ./crowd { far_side, near_side, standing }
 import ./ice { drips, painted_icicles, shards }
@@ -47,7 +46,7 @@ fn behind_the_path(village: Village) -> List<Figure> {
 
 fn props(village: Village) -> List<Figure> {
   village.contest.attempts.map(
-    it => props_of(next_frame(it, 0.0)).inked(version: village.version())
+    it => props_of(village.next_frame_of(it)).inked(version: village.version())
   )
 }
 

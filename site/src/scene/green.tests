@@ -119,7 +119,7 @@ test "the mangle and the bottle are painted all through their go, clear of the b
   set_time_limit(120s)
   var village = about_to(:postman, each(Scheme.mangle, Scheme.tonic), :cleared)
   while village.contest.attempts.first_where(it => it.run.who == :postman) is some(attempt) {
-    prop = props_of(next_frame(attempt, 0.0)).inked(version: village.version())
+    prop = props_of(village.next_frame_of(attempt)).inked(version: village.version())
     expect not prop.marks.is_empty() and figures_on_the_green(village).has(prop)
     expect not touches(prop, attempt.notch)
     for it in far_side(village).filter(it => it.stride == 0.0) {

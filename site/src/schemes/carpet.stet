@@ -9,7 +9,7 @@ const girth = 50.0
 const wriggles = 7.0
 
 pub fn act(stunt: Stunt) -> Act {
-  phase = wriggles * tau * ((stunt.progress - 0.15) / 0.72).clamp(0.0, 1.0)
+  phase = wriggles * tau * ((stunt.frame.progress - 0.15) / 0.72).clamp(0.0, 1.0)
   x = mix(-run_up, run_up, (phase - phase.sin()) / (wriggles * tau))
   lying = stunt.during(0, 0.08) * stunt.during(1, 0.93)
   rolled = stunt.during(0.07, 0.15) * stunt.during(0.94, 0.87)
@@ -20,7 +20,7 @@ pub fn act(stunt: Stunt) -> Act {
   middle = rolled * (left + schemer.bounds().right) / 2.0
 
   // Necks, apples and ears are left sticking out at the top.
-  var bundle = if stunt.run.who is :geese | :hedgehog | :hare {
+  var bundle = if stunt.frame.run.who is :geese | :hedgehog | :hare {
     schemer
   } else {
     tucked_in(schemer, left, right, rolled)
@@ -31,7 +31,7 @@ pub fn act(stunt: Stunt) -> Act {
   // With bad luck, the hump grows into a ruck as they pass beneath the bar.
   hump = rolled * (phase / 2.0).cos().powi(2)
   ruck = 75.0 * stunt.mishap() * ramp(x.abs(), 110, 50)
-  duck = ramp(x.abs(), 235, 205) * (1.0 - stunt.shock)
+  duck = ramp(x.abs(), 235, 205) * (1.0 - stunt.frame.shock)
   low = stunt.ducked(arched(bundle, left, right, 24.0 * hump), duck)
   sketch = arched(low, left, right, ruck * hump).moved(-middle, 0).scaled(1.0 - 0.16 * hump, 1)
   Act { sketch: sketch.moved(x, 0), spot: (x, 0) }

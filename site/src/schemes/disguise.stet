@@ -11,20 +11,20 @@ import ./stunt { Act, Stunt, unpacked }
 const bursts = 4.0
 
 pub fn act(stunt: Stunt) -> Act {
-  phase = bursts * tau * stunt.progress
+  phase = bursts * tau * stunt.frame.progress
   x = run_up * (2.0 * (phase - phase.sin()) / (bursts * tau) - 1.0)
   is_peeking = phase.cos() > 0.6
-  duck = ramp(x.abs(), 250, 196) * (1.0 - stunt.shock)
+  duck = ramp(x.abs(), 250, 196) * (1.0 - stunt.frame.shock)
   schemer =
     stunt.schemer(if is_peeking { :straining } else { :serene }, lean: duck, stride: x / 4.0)
 
-  tottering = dressed_up(schemer, unpacked(stunt.progress), (x / 7.0).sin())
+  tottering = dressed_up(schemer, unpacked(stunt.frame.progress), (x / 7.0).sin())
     .warped((across, up) => (across + 0.07 * up * (x / 4.0).sin(), up))
   body = stunt.ducked(tottering, duck)
 
   // With bad luck, the wig stands on end with fright at the sight of the bar.
   fright = stunt.mishap() * stunt.during(0.45, 0.53) * stunt.during(0.94, 0.86)
-  var sketch = hair_on_end(body, fright * (55.0 + 0.5 * stunt.bar_height))
+  var sketch = hair_on_end(body, fright * (55.0 + 0.5 * stunt.frame.bar_height))
   sketch.add(body)
   Act { sketch: sketch.moved(x, 0), spot: (x, 0), is_spilling: duck > 0.9 }
 }

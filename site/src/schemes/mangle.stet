@@ -2,7 +2,7 @@
 import math { pi, tau }
 import ../crayon/curves { mix, ramp, turn }
 import ../crayon/sketch { Sketch }
-import ../village/limbo { run_up }
+import ../village/limbo { Frame, run_up }
 import ./stunt { Act, Stunt, unpacked }
 
 // This is where the rollers meet.
@@ -15,10 +15,10 @@ pub fn act(stunt: Stunt) -> Act {
   pop = stunt.during(pops_at, pops_at + 0.04)
   x = -run_up
     - 35.0 * stunt.during(0, 0.1)
-    + 210.0 * winding(stunt.progress)
+    + 210.0 * winding(stunt.frame.progress)
     + 385.0 * stunt.during(0.42, 0.9)
 
-  flat = thickness(stunt.headroom) * F64(stunt.aim()) / 100.0
+  flat = thickness(stunt.frame.headroom) * F64(stunt.aim()) / 100.0
   lying = stunt.during(0.02, 0.11) * stunt.during(pops_at + 0.12, pops_at + 0.03)
   schemer = stunt.lying(if pop > 0.0 { :glad } else { :straining }, lying)
   squash = mix(flat / schemer.bounds().top, 1, max(pop, stunt.during(0.1, 0.06)))
@@ -29,13 +29,14 @@ pub fn act(stunt: Stunt) -> Act {
     .warped(
       (across, up) => (
         across,
-        up + hop + ripple * (across / 26.0 + 30.0 * stunt.progress).sin().powi(2),
+        up + hop + ripple * (across / 26.0 + 30.0 * stunt.frame.progress).sin().powi(2),
       )
     )
   Act { sketch, spot: (x, 0) }
 }
 
-fn thickness(bar_height: F64) -> F64 { min(0.56 * bar_height, 22.0) }
+// How thick someone can be left, and still get under something whose underside is at `overhead`.
+fn thickness(overhead: F64) -> F64 { min(0.56 * overhead, 22.0) }
 
 // The handle goes round in four heaves.
 fn winding(progress: F64) -> F64 {
@@ -44,9 +45,10 @@ fn winding(progress: F64) -> F64 {
 }
 
 // It stands across the path, so its feet are on the near side.
-pub fn machine(progress: F64, bar_height: F64) -> Sketch {
-  axle = thickness(bar_height) + roller_radius
-  angle = 2.0 * tau * winding(progress)
+pub fn machine(frame: Frame) -> Sketch {
+  // The rollers are set by the bar alone. Icicles only change how flat the schemer comes out.
+  axle = thickness(frame.bar_height) + roller_radius
+  angle = 2.0 * tau * winding(frame.progress)
   var sketch = Sketch()
   for side in [-1.0, 1.0] {
     sketch.limb(
@@ -62,7 +64,7 @@ pub fn machine(progress: F64, bar_height: F64) -> Sketch {
   crank.line(:black, [(0, 0), (36, 0)], width: 5)
   crank.oval(:red, 36, 0, 7, 7)
   sketch.add(crank.turned(angle).moved(0, axle))
-  size = unpacked(progress)
+  size = unpacked(frame.progress)
   sketch.scaled(size, size).moved(nip, 0)
 }
 

@@ -12,7 +12,7 @@ data Bounce { until: F64, lands_at: F64, height: F64 }
 
 pub fn act(stunt: Stunt) -> Act {
   ((x, y), flight) = in_the_air(stunt)
-  size = unpacked(stunt.progress)
+  size = unpacked(stunt.frame.progress)
   stretch = ramp(y, 0, 30)
   length = size * spring_length * mix(0.4, 1, stretch)
   squat = 0.14 * size * (1.0 - stretch)
@@ -24,7 +24,7 @@ pub fn act(stunt: Stunt) -> Act {
   }
 
   sketch.add(schemer.moved(0, length))
-  rocking = 0.12 * (tau * flight).sin() + 0.7 * (pi * stunt.shock).sin()
+  rocking = 0.12 * (tau * flight).sin() + 0.7 * (pi * stunt.frame.shock).sin()
   Act { sketch: sketch.turned(rocking * stretch).moved(x, y), spot: (x, y) }
 }
 
@@ -37,7 +37,7 @@ fn bounces(stunt: Stunt) -> List<Bounce> {
     Bounce {
       until: mix(0.66, 0.56, shortfall),
       lands_at: mix(240, -15, shortfall),
-      height: 1.3 * stunt.bar_height + 115.0,
+      height: 1.3 * stunt.frame.bar_height + 115.0,
     },
     Bounce { until: 0.86, lands_at: mix(262, 180, shortfall), height: 75 },
     Bounce { until: 1, lands_at: run_up, height: 30 },
@@ -48,7 +48,7 @@ fn bounces(stunt: Stunt) -> List<Bounce> {
 fn in_the_air(stunt: Stunt) -> (Spot, F64) {
   var since = 0.0, from = -run_up
   for bounce in bounces(stunt) {
-    flight = (stunt.progress - since) / (bounce.until - since)
+    flight = (stunt.frame.progress - since) / (bounce.until - since)
     if flight < 1.0 {
       y = 4.0 * bounce.height * flight * (1.0 - flight)
       return ((mix(from, bounce.lands_at, flight), y), flight)

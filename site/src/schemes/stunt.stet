@@ -4,46 +4,40 @@ import ../cast/portraits { portrait }
 import ../cast/pose { Mood, Pose }
 import ../crayon/curves { Spot, mix, ramp }
 import ../crayon/sketch { Peg, Sketch }
-import ../rules/attempt { Run }
 import ../rules/cast { Sweetheart }
-import ../village/limbo { ceiling }
+import ../village/limbo { Frame, ceiling }
 
-// `progress` goes from 0 to 1, and so does `shock` once they've hit the bar.
-pub data Stunt {
-  run: Run,
-  progress: F64,
-  bar_height: F64,
-  // This is what's left of that beneath any icicles.
-  headroom: F64,
-  shock: F64,
-  at_rest: Pose,
-  couple: (Sweetheart, Sweetheart),
-}
+pub data Stunt { frame: Frame, at_rest: Pose, couple: (Sweetheart, Sweetheart) }
 
 // The sketch has all that they wear, carry or ride, so all of that goes before the judge.
 pub data Act { sketch: Sketch, spot: Spot, is_spilling: Bool = false }
 
 // Eases from 0 to 1 over this part of the go.
-pub fn Stunt.during(self, from: F64, to: F64) -> F64 { ramp(@progress, from, to) }
+pub fn Stunt.during(self, from: F64, to: F64) -> F64 { ramp(@frame.progress, from, to) }
 
 // Everyone sets out low enough, and any aim beyond that goes into a mishap along the way.
-pub fn Stunt.aim(self) -> u8 { min(@run.aim, 94) }
+pub fn Stunt.aim(self) -> u8 { min(@frame.run.aim, 94) }
 
 // This is 0 when luck is with them, and rises to 1 when the scheme goes as wrong as it can.
-pub fn Stunt.mishap(self) -> F64 { F64(@run.aim - @aim()) / 30.0 }
+pub fn Stunt.mishap(self) -> F64 { F64(@frame.run.aim - @aim()) / 30.0 }
 
 // They keep their own nerve, since it's the scheme that goes wrong.
 pub fn Stunt.schemer(self, mood: Mood, lean: F64 = 0.0, stride: F64 = 0.0) -> Sketch {
-  var pose = Pose { ..@at_rest, stride, lean, mood: if @shock > 0.0 { :startled } else { mood } }
+  var pose = Pose {
+    ..@at_rest,
+    stride,
+    lean,
+    mood: if @frame.shock > 0.0 { :startled } else { mood },
+  }
 
   // The sun's own bend would twist whatever is fixed to it.
-  if @run.who == :sun { pose.lean = 0.0 }
-  portrait(@run.who, pose, @couple)
+  if @frame.run.who == :sun { pose.lean = 0.0 }
+  portrait(@frame.run.who, pose, @couple)
 }
 
 // The tall ones tip forward onto their fronts, and the others get as low as they're built to.
 pub fn Stunt.lying(self, mood: Mood, amount: F64) -> Sketch {
-  if @run.who is :geese | :dog | :cow | :hedgehog | :sheep | :hare | :sun {
+  if @frame.run.who is :geese | :dog | :cow | :hedgehog | :sheep | :hare | :sun {
     return @schemer(mood, lean: amount)
   }
 
@@ -57,7 +51,7 @@ pub fn Stunt.lying(self, mood: Mood, amount: F64) -> Sketch {
 
 // Squashes a sketch toward the height that they're aiming for.
 pub fn Stunt.ducked(self, take sketch: Sketch, amount: F64) -> Sketch {
-  squash = mix(1, min(ceiling(@aim(), @headroom) / sketch.bounds().top, 1.0), amount)
+  squash = mix(1, min(ceiling(@aim(), @frame.headroom) / sketch.bounds().top, 1.0), amount)
   sketch.scaled(1, squash)
 }
 

@@ -15,15 +15,15 @@ pub fn act(stunt: Stunt) -> Act {
   x = mix(-run_up, run_up, slide) - 20.0 * rocking
   speed = stunt.during(0.33, 0.4) * stunt.during(0.68, 0.56)
   duck = stunt.during(0.03, 0.14) * stunt.during(0.95, 0.84)
-  size = unpacked(stunt.progress)
+  size = unpacked(stunt.frame.progress)
 
   schemer = stunt.schemer(if speed > 0.0 { :straining } else { :glad }, lean: duck)
-  var sketch = tray(speed).scaled(size, size * min(stunt.headroom / 20.0, 1.0))
+  var sketch = tray(speed).scaled(size, size * min(stunt.frame.headroom / 20.0, 1.0))
   sketch.add(stunt.ducked(schemer, stunt.during(0.2, 0.3) * stunt.during(0.72, 0.62)))
 
   // With bad luck they hit a bump, right under the bar.
   bump = stunt.mishap() * (pi * ramp(x, -70, 190)).sin()
-  china = size * min((ceiling(stunt.aim(), stunt.headroom) - near_side) / teapot_height, 1.0)
+  china = size * min((ceiling(stunt.aim(), stunt.frame.headroom) - near_side) / teapot_height, 1.0)
   away_from_face = if head_of(schemer).spot.0 > 0.0 { -1.0 } else { 1.0 }
   sketch.add(
     teapot()

@@ -14,15 +14,16 @@ const bottle_height = 102.0
 const tallest = 27.0
 
 pub fn act(stunt: Stunt) -> Act {
-  scamper = ((stunt.progress - 0.28) / 0.56).clamp(0.0, 1.0)
+  scamper = ((stunt.frame.progress - 0.28) / 0.56).clamp(0.0, 1.0)
   x = mix(-run_up, run_up, scamper)
-  shrunk = in_three_jerks(stunt.progress, 0.08, 0.28) - in_three_jerks(stunt.progress, 0.85, 1)
+  shrunk =
+    in_three_jerks(stunt.frame.progress, 0.08, 0.28) - in_three_jerks(stunt.frame.progress, 0.85, 1)
   stride = if 0.0 < scamper < 1.0 { x / 4.0 } else { 0.0 }
   schemer = stunt.schemer(if scamper > 0.0 { :glad } else { :serene }, stride: stride)
 
   // With bad luck, the first hiccup comes early.
   hiccup = stunt.mishap() * (pi * ramp(x, -35, 55)).sin()
-  room = min(ceiling(stunt.aim(), stunt.headroom), tallest)
+  room = min(ceiling(stunt.aim(), stunt.frame.headroom), tallest)
   size = mix(1, 0.85 * room / schemer.bounds().top, shrunk * (1.0 - hiccup))
   y = 0.15 * room * (14.0 * pi * scamper).sin().abs() + 85.0 * hiccup
   var sketch = schemer.scaled(size.pow(0.8), size).moved(x, y)

@@ -13,14 +13,14 @@ import ../schemes/tonic
 import ./limbo { Frame }
 
 pub fn act_of(frame: Frame, at_rest: Pose, couple: (Sweetheart, Sweetheart)) -> Act {
-  Frame { run, progress, bar_height, shock, .. } = frame
+  run = frame.run
   scheme = run.scheme else {
     pose = frame.pose(at_rest)
     sketch = frame.staged(portrait(run.who, pose, couple), pose.ripeness)
     return Act { sketch, spot: frame.spot(), is_spilling: pose.lean > 0.9 }
   }
 
-  stunt = Stunt { run, progress, bar_height, headroom: frame.headroom(), shock, at_rest, couple }
+  stunt = Stunt { frame, at_rest, couple }
   Act { sketch, spot, is_spilling } = match scheme {
     :mangle => mangle.act(stunt)
     :disguise => disguise.act(stunt)
@@ -38,7 +38,7 @@ pub fn act_of(frame: Frame, at_rest: Pose, couple: (Sweetheart, Sweetheart)) -> 
 pub fn props_of(frame: Frame) -> Sketch {
   facing = -frame.run.from.sign
   props = match frame.run.scheme {
-    some(:mangle) => mangle.machine(frame.progress, frame.bar_height)
+    some(:mangle) => mangle.machine(frame)
     some(:tonic) => tonic.bottle(frame.progress, facing)
     else => Sketch()
   }

@@ -3,7 +3,7 @@ import ../rules/attempt { Attempt, Run, Side, Verdict, course }
 import ../rules/bar { Notch, fits_beneath, touches }
 import ../rules/cast { Who }
 import ../rules/figure { Figure }
-import ../rules/frost { Growth, full_grown }
+import ../rules/frost { Growth, full_grown, no_ice }
 import ../rules/scheme { Scheme }
 import ./limbo { next_frame }
 import ./places { starting_mark }
@@ -15,12 +15,12 @@ fn scheming(who: Who, scheme: Scheme, aim: u8, from: Side = :left) -> Run {
 }
 
 // Each frame of a go, as it was acted and as it was judged.
-fn rehearse(run: Run, notch: Notch, ice: Growth = 0) -> List<(Act, Attempt)> {
+fn rehearse(run: Run, notch: Notch, ice: Growth = no_ice) -> List<(Act, Attempt)> {
   var attempt = Attempt(run, notch), frames = List<(Act, Attempt)>(), since_knock = 0.0
   while attempt.step < course {
-    frame = next_frame(attempt, ramp(since_knock, 0, 22), ice: ice)
+    frame = next_frame(attempt, ramp(since_knock, 0, 22), ice)
     act = act_of(frame, Pose { seconds: F64(frames.size) / 30.0 }, (:ada, :wilf))
-    _ = attempt.advance(act.sketch.inked(version: frames.size / 6 % 3), ice: ice)
+    _ = attempt.advance(act.sketch.inked(version: frames.size / 6 % 3), ice)
     if attempt.verdict == :knocked { since_knock += 1.0 }
     frames.push((act, attempt))
   }
@@ -28,8 +28,12 @@ fn rehearse(run: Run, notch: Notch, ice: Growth = 0) -> List<(Act, Attempt)> {
   frames
 }
 
-fn ending(run: Run, notch: Notch, ice: Growth = 0) -> Attempt {
+fn ending(run: Run, notch: Notch, ice: Growth = no_ice) -> Attempt {
   (rehearse(run, notch, ice: ice).last() else panic("the go had no frames")).1
+}
+
+fn props_at(run: Run, progress: F64, headroom: F64 = 96.0) -> Sketch {
+  props_of(Frame { run, progress, bar_height: 96, headroom, shock: 0 })
 }
 
 test "everyone's springs go over with good luck, and crash with bad" {
@@ -75,10 +79,15 @@ test "whatever stays behind is on the side that they came from, and well short o
   (scheme, from) = (each(Scheme.all), each(Side.all))
   for step in 0..=100 {
     run = scheming(:cow, scheme, 90, from: from)
-    marks = props_of(Frame { run, progress: F64(step) / 100.0, bar_height: 96 }).inked().marks
+    marks = props_at(run, F64(step) / 100.0).inked().marks
     expect marks.is_empty() == (scheme is not :mangle | :tonic)
     expect marks.all(mark => mark.points.all(point => from.sign * F64(point.x) > 150_000.0))
   }
+}
+
+test "whatever stays behind looks the same, however little room the icicles leave" {
+  run = scheming(:cow, each(Scheme.all), 90)
+  expect props_at(run, 0.5, headroom: 20).inked() == props_at(run, 0.5).inked()
 }
 
 test "everyone has somewhere to put a wig, a handbag and springs" {
@@ -101,7 +110,7 @@ test "a wig alone knocks the bar off, on the tick that it touches" {
 
 test "the bottle's label reads from left to right, whichever side they come from" {
   run = scheming(:dog, :tonic, 90, from: each(Side.all))
-  bottle = props_of(Frame { run, progress: 0.5, bar_height: 96 }).inked()
+  bottle = props_at(run, 0.5).inked()
   strokes = bottle.marks.filter(mark => mark.crayon == :red)
 
   // These are the uprights of its D and its R.
@@ -111,7 +120,7 @@ test "the bottle's label reads from left to right, whichever side they come from
 test "once their straw is put away, all of whoever drank the tonic is higher than the bottle" {
   set_time_limit(3m)
   run = scheming(each(schemers), :tonic, 85)
-  lip = props_of(Frame { run, progress: 0.5, bar_height: 96 }).bounds().top
+  lip = props_at(run, 0.5).bounds().top
   for (act, attempt) in rehearse(run, each(1, 15)) {
     if 0.3 < F64(attempt.step) / F64(course) < 0.8 { expect act.sketch.bounds().bottom > lip + 1.4 }
   }

@@ -14,21 +14,29 @@ pub const run_up = 280.0
 // This leaves room for the crayon's wobble.
 const allowance = 2.0
 
-// One moment of a run. `progress` goes from 0 to 1, and so does `shock` once they've hit the bar.
-// They allow for icicles that are `ice_length` long.
-pub data Frame { run: Run, progress: F64, bar_height: F64, shock: F64 = 0.0, ice_length: F64 = 0.0 }
+// One moment of a go, whether it's plain or has a scheme. Its heights are in centimeters.
+pub data Frame {
+  run: Run,
+  // This goes from 0 to 1 over the go.
+  progress: F64,
+  bar_height: F64,
+  // This is what's left of that beneath the icicles that they allow for.
+  headroom: F64,
+  // This goes from 0 to 1 once they've hit the bar.
+  shock: F64,
+}
 
-pub fn next_frame(attempt: Attempt, shock: F64, ice: Growth = 0) -> Frame {
+// They allow for `most_ice`, which may be more than the judge finds hanging.
+pub fn next_frame(attempt: Attempt, shock: F64, most_ice: Growth) -> Frame {
+  bar_height = in_cm(bar.height(attempt.notch))
   Frame {
     run: attempt.run,
     progress: F64(attempt.next_step()) / F64(course),
-    bar_height: in_cm(bar.height(attempt.notch)),
+    bar_height,
+    headroom: bar_height - in_cm(longest(attempt.notch, most_ice)),
     shock: if attempt.verdict == :knocked { shock } else { 0.0 },
-    ice_length: in_cm(longest(attempt.notch, ice)),
   }
 }
-
-pub fn Frame.headroom(self) -> F64 { @bar_height - @ice_length }
 
 pub fn is_a_creeper(who: Who) -> Bool { who is :sunflowers | :snowman }
 
@@ -71,9 +79,9 @@ pub fn Frame.pose(self, at_rest: Pose) -> Pose {
   }
 }
 
-// How tall they mean to be as they go under.
-pub fn ceiling(aim: u8, bar_height: F64, floor: F64 = 0.0) -> F64 {
-  max(bar_height * F64(aim) / 100.0 - allowance - floor, 0.5)
+// How tall they mean to be, to get under something whose underside is at `overhead`.
+pub fn ceiling(aim: u8, overhead: F64, floor: F64 = 0.0) -> F64 {
+  max(overhead * F64(aim) / 100.0 - allowance - floor, 0.5)
 }
 
 // Puts a portrait in its place, squashed by whatever leaning back has left to do.
@@ -83,7 +91,7 @@ pub fn Frame.staged(self, take portrait: Sketch, ripeness: F64) -> Sketch {
   if @is_a_leap() { return portrait.scaled(facing, 1).moved(x, y) }
 
   // Whoever loses their nerve forgets the icicles too.
-  room = ceiling(@run.aim, if @run.is_steady { @headroom() } else { @bar_height }, floor: y)
+  room = ceiling(@run.aim, if @run.is_steady { @headroom } else { @bar_height }, floor: y)
   softness = if @run.who == :snowman { ramp(ripeness, 0.1, 0.34) } else { 1.0 }
   squash = mix(1, min(room / portrait.bounds().top, 1.0), @duck() * softness)
   portrait.scaled(facing, squash).moved(x, y)

@@ -2,16 +2,17 @@ import ../cast/portraits { portrait }
 import ../rules/attempt { Side, Verdict }
 import ../rules/bar { Notch, fits_beneath }
 import ../rules/figure { Figure }
+import ../rules/frost { no_ice }
 
 fn next_drawing(attempt: Attempt, ripeness: F64) -> Figure {
-  frame = next_frame(attempt, 0.0)
+  frame = next_frame(attempt, 0.0, no_ice)
   pose = frame.pose(Pose { seconds: F64(attempt.step) / 300.0, ripeness })
   frame.staged(portrait(attempt.run.who, pose, (:ada, :wilf)), ripeness).inked()
 }
 
 fn verdict_on(run: Run, notch: Notch, ripeness: F64 = 1.0) -> Verdict {
   var attempt = Attempt(run, notch)
-  while attempt.step < course { _ = attempt.advance(next_drawing(attempt, ripeness)) }
+  while attempt.step < course { _ = attempt.advance(next_drawing(attempt, ripeness), no_ice) }
   attempt.verdict
 }
 
@@ -38,6 +39,6 @@ test "Grandmother's own ducking is enough, so nothing has to be ironed out of sh
   while attempt.step < course {
     drawing = next_drawing(attempt, 0.0)
     expect fits_beneath(drawing, attempt.notch)
-    _ = attempt.advance(drawing)
+    _ = attempt.advance(drawing, no_ice)
   }
 }

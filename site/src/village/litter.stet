@@ -31,15 +31,15 @@ pub type Litter { dropped: List<Dropped> = [] }
 pub fn Litter.new() -> Litter { Litter {} }
 
 // This is called on every tick that someone spends leaning right back.
-pub fn Litter.shake(edit self, who: Who, pocket: Spot, bar_height: F64, tick: Int) {
+pub fn Litter.shake(edit self, who: Who, pocket: Spot, headroom: F64, tick: Int) {
   scrap = scrap_from(who) else return
-  from = (pocket.0, min(pocket.1, bar_height - reach))
+  from = (pocket.0, min(pocket.1, headroom - reach))
   if tick % drop_interval == 0 { @dropped.push(Dropped { scrap, from, tick }) }
 }
 
 pub fn Litter.sweep(edit self, now: Int) { @dropped.retain(it => now - it.tick < lifetime) }
 
-// Everything starts below the bar, and flutters down and toward the front.
+// Everything starts below the bar and its icicles, and flutters down and toward the front.
 pub fn Litter.sketch(self, now: Int) -> Sketch {
   var sketch = Sketch()
   for it in @dropped {

@@ -4,7 +4,7 @@ import ../cast/couples { couple_of }
 import ../cast/pose { Pose }
 import ../crayon/curves { Spot, ramp }
 import ../crayon/sketch { in_cm }
-import ../rules/attempt { Run, Side }
+import ../rules/attempt { Attempt, Run, Side }
 import ../rules/bar
 import ../rules/calendar {
   Hour, Month, Weather, day_length, dusk, nightfall, noon, ticks_per_second,
@@ -13,7 +13,7 @@ import ../rules/cast { Entrant, Sweetheart, Who }
 import ../rules/contest { Contest, Ribbon }
 import ../rules/frost { is_icy, most_growth }
 import ./acts { act_of }
-import ./limbo { next_frame }
+import ./limbo { Frame, next_frame }
 import ./line { Line }
 import ./litter { Litter }
 import ./places
@@ -103,6 +103,12 @@ pub fn Village.pose_of(self, resident: Resident) -> Pose {
     ripeness: resident.ripeness,
     is_dressed_up: @is_wedding_on(),
   }
+}
+
+// They duck for the longest icicles that there could be, so nobody bobs up as the bar falls.
+pub fn Village.next_frame_of(self, attempt: Attempt) -> Frame {
+  shock = if @contest.bar is :fallen(ticks) { ramp(F64(ticks), 0, 22) } else { 0.0 }
+  next_frame(attempt, shock, most_growth(@month(), @hour))
 }
 
 pub fn Village.can_send(self, who: Who) -> Bool {
@@ -378,10 +384,7 @@ fn Village.advance_attempt(edit self, index: Int) {
     }
   }
 
-  shock = if @contest.bar is :fallen(ticks) { ramp(F64(ticks), 0, 22) } else { 0.0 }
-
-  // They duck for the longest icicles that there could be, so nobody bobs up as the bar falls.
-  frame = next_frame(@contest.attempts[index], shock, ice: most_growth(@month(), @hour))
+  frame = @next_frame_of(@contest.attempts[index])
   who = frame.run.who
   at = @residents.find_where(it => it.who == who) else panic("a stranger is at the bar")
 
@@ -398,7 +401,7 @@ fn Village.advance_attempt(edit self, index: Int) {
   runner.spot = act.spot
   @residents[at] = runner
   if act.is_spilling {
-    @litter.shake(who, (runner.spot.0, 0.55 * top), frame.headroom(), @ticks)
+    @litter.shake(who, (runner.spot.0, 0.55 * top), frame.headroom, @ticks)
   }
 
   if @contest.advance(index, act.sketch.inked(version: @version())) is some(ribbon) {
