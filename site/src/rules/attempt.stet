@@ -20,9 +20,9 @@ pub fn Side.opposite(self) -> Side {
   if self == :left { :right } else { :left }
 }
 
-// A stride is the steps taken in one tick. A creeping run takes two and a half days.
+// A stride is the steps taken in one tick. Only creepers inch, which takes over two days.
 pub table Pace | stride: u8 {
-  creeping     | 1
+  inching      | 1
   stately      | 7
   scheming     | 7
   brisk        | 10
@@ -41,6 +41,13 @@ pub data Run {
 }
 
 pub fn Run.entrant(self) -> Entrant { Entrant { who: @who, sweetheart: @sweetheart } }
+
+// Any go is a dash unless it's at an inching pace, so a creeper's becomes one if they're sent.
+pub fn Run.is_a_dash(self) -> Bool {
+  claim result == (@pace is :stately | :scheming | :brisk)
+
+  @pace != :inching
+}
 
 pub type Verdict = cleared | went_over | knocked
 

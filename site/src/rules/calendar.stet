@@ -3,7 +3,7 @@ import random
 
 pub const ticks_per_second = 30
 
-// These are times of day, in ticks since dawn.
+// These are times of day. An `Hour` is counted in ticks since dawn.
 pub const noon = 230
 pub const dusk = 520
 pub const nightfall = 600

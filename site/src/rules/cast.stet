@@ -52,7 +52,10 @@ pub fn Who.is_here_in(self, month: Month) -> Bool {
 
 pub fn Who.lives_in_the_sky(self) -> Bool { self is :sun | :moon }
 
-pub fn Who.can_scheme(self) -> Bool { self is not :grandmother | :sunflowers | :snowman }
+// Creepers get under by growing or melting. They're creepers at any pace, even in a dash.
+pub fn Who.is_a_creeper(self) -> Bool { self is :sunflowers | :snowman }
+
+pub fn Who.can_scheme(self) -> Bool { self != :grandmother and not @is_a_creeper() }
 
 test "a stay can run over into the next year" {
   expect Month.all.filter(month => Who.vicar.is_here_in(month)) == [Month.june, :april, :may]

@@ -86,11 +86,16 @@ pub fn Contest.new() -> Contest {
   Contest {}
 }
 
-// Others can go past someone who is creeping.
+// Others can go past a creeper who is inching.
 pub fn Contest.is_open(self) -> Bool {
   claim if result { @bar == :up }
 
-  @bar == :up and @notch == @record and @attempts.all(attempt => attempt.run.pace == :creeping)
+  @bar == :up and @notch == @record and @dash() is none
+}
+
+// Nobody starts while someone else is dashing, so there's no more than one.
+pub fn Contest.dash(self) -> read Attempt? {
+  @attempts.first_where(attempt => attempt.run.is_a_dash())
 }
 
 pub fn Contest.find(self, who: Who) -> Int? {
@@ -105,7 +110,7 @@ pub fn Contest.has_scheme(self, entrant: Entrant) -> Bool {
   entrant.who.can_scheme() and @history_of(entrant).has_failed
 }
 
-// Someone who is already creeping makes a dash from where they've got to.
+// A creeper who is already inching makes a dash from where they've got to.
 pub fn Contest.begin(edit self, run: Run) {
   proved require @is_open() and is_due(run, @history_of(run.entrant()))
   claim identical(self, Contest { ..old self, attempts: @attempts, to_beat: @to_beat })

@@ -71,9 +71,9 @@ test "one touch knocks the bar off, and nobody starts until it's back" {
   expect contest.is_open()
 }
 
-test "someone creeping isn't blamed for another's knock" {
+test "someone inching isn't blamed for another's knock" {
   var contest = after_first_wedding()
-  contest.begin(Run { who: :snowman, pace: :creeping })
+  contest.begin(Run { who: :snowman, pace: :inching })
   contest.begin(Run { who: :postman })
   expect go_through(edit contest, stick(100_000)).verdict == :knocked
   expect go_through(edit contest, stick(9_000)).verdict == :cleared
@@ -121,7 +121,7 @@ test "Grandmother is pressed beneath the icicles, and leaves them hanging" {
 
 test "an icicle waits for someone who is in its way, and then grows on" {
   var contest = after_first_wedding()
-  contest.begin(Run { who: :snowman, pace: :creeping })
+  contest.begin(Run { who: :snowman, pace: :inching })
   for (top, growth) in [(83_000, 122), (9_000, full_grown)] {
     _ = contest.advance(0, stick(Coordinate(top)))
     for hour in 0..full_grown { contest.tend_icicles(:january, hour) }

@@ -19,7 +19,7 @@ test "a creeper stays clear while the bar falls past it, lies in front of it and
       if seed == 3 { tapper.tap(edit village) }
       village.tick()
       contest = village.contest
-      creeper = contest.attempts.first_where(it => it.run.pace == :creeping) else continue
+      creeper = contest.attempts.first_where(it => it.run.pace == :inching) else continue
       expect creeper.verdict == :cleared and fits_beneath(creeper.figure, contest.notch)
       if top_between_ends(creeper.figure) == 0 { continue }
 

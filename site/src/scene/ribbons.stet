@@ -1,4 +1,4 @@
-// A scribbled ribbon for every attempt. They fill the posts first, and then creep out along strings
+// A scribbled ribbon for every attempt. They fill the posts first, and then spread along strings
 // from the tops of the posts to the trees.
 import ../crayon/curves { Spot, between, jitter }
 import ../crayon/sketch { Sketch }
@@ -81,7 +81,7 @@ fn along_string(side: F64, string: Int, along: F64) -> Spot {
   (side * x, y - (50.0 + 270.0 * F64(string)) * along * (1.0 - along))
 }
 
-// A clear run leaves curls, and a knock leaves a zigzag.
+// A knock leaves a zigzag, and any other go leaves curls.
 fn scribbled(ribbon: Ribbon, index: Int) -> Sketch {
   length = 58.0 + 10.0 * jitter(index, 1)
   tail = if ribbon.verdict == :knocked { zigzag(length) } else { curls(length) }

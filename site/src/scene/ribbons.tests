@@ -30,9 +30,9 @@ test "a knock leaves a zigzag, any other go leaves curls, and only a record has 
   expect marks.any(mark => mark.crayon == :gold and mark.points.size > 50) == ribbon.is_record
 }
 
-// A go takes 168 ticks, so five can start in a day, and two more while dusk waits for the sun.
-// Ribbons stay up for under 13 days, which makes about 100 with the creepers'. Two strings a side
-// hold more.
+// A plain go takes 168 ticks, and a scheme 240. So at most five can start in a day, and two more
+// while dusk waits for the sun. Ribbons stay up for under 13 days, which makes about 100 with the
+// creepers'. Two strings a side hold more.
 const room = 118
 
 test "as long as there's room, no ribbon hides another's knot or trails on the bar" {

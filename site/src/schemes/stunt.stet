@@ -15,7 +15,7 @@ pub data Act { sketch: Sketch, spot: Spot, is_spilling: Bool = false }
 // Eases from 0 to 1 over this part of the go.
 pub fn Stunt.during(self, from: F64, to: F64) -> F64 { ramp(@frame.progress, from, to) }
 
-// Everyone sets out low enough, and any aim beyond that goes into a mishap along the way.
+// Everyone sets out as low as if they'd kept their nerve. Any higher aim becomes a mishap instead.
 pub fn Stunt.aim(self) -> u8 { min(@frame.run.aim, 94) }
 
 // This is 0 when luck is with them, and rises to 1 when the scheme goes as wrong as it can.

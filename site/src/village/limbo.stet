@@ -4,7 +4,6 @@ import ../crayon/curves { Spot, mix, ramp }
 import ../crayon/sketch { Sketch, in_cm }
 import ../rules/attempt { Attempt, Run, course }
 import ../rules/bar
-import ../rules/cast { Who }
 import ../rules/frost { Growth }
 import ../rules/icicles { longest }
 
@@ -38,12 +37,10 @@ pub fn next_frame(attempt: Attempt, shock: F64, most_ice: Growth) -> Frame {
   }
 }
 
-pub fn is_a_creeper(who: Who) -> Bool { who is :sunflowers | :snowman }
-
 // How far past the middle of the bar they are. Everyone slows down underneath, and the creepers
 // also linger on the way there.
 fn Frame.along(self) -> F64 {
-  progress = if is_a_creeper(@run.who) { @progress.pow(1.7) } else { @progress }
+  progress = if @run.who.is_a_creeper() { @progress.pow(1.7) } else { @progress }
   even = 2.0 * progress - 1.0
   run_up * (0.8 * even + 0.2 * even.powi(3))
 }
@@ -59,14 +56,14 @@ pub fn Frame.spot(self) -> Spot {
   }
 
   // The creepers keep to the far side of the path, so that others can get by.
-  (x, if is_a_creeper(@run.who) { 0.13 * @bar_height * @duck() } else { 0.0 })
+  (x, if @run.who.is_a_creeper() { 0.13 * @bar_height * @duck() } else { 0.0 })
 }
 
 fn Frame.mood(self) -> Mood {
   if @shock > 0.0 { return :startled }
   if @run.who == :grandmother { return :serene }
   if @along() > 190.0 or @is_a_leap() { return :glad }
-  if @duck() > 0.5 and @run.pace != :creeping { :straining } else { :calm }
+  if @duck() > 0.5 and @run.is_a_dash() { :straining } else { :calm }
 }
 
 pub fn Frame.pose(self, at_rest: Pose) -> Pose {

@@ -1,6 +1,7 @@
 import ../cast/portraits { portrait }
 import ../rules/attempt { Side, Verdict }
 import ../rules/bar { Notch, fits_beneath }
+import ../rules/cast { Who }
 import ../rules/figure { Figure }
 import ../rules/frost { no_ice }
 

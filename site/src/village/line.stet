@@ -1,5 +1,5 @@
 // Who is waiting for a go. Anyone who was tapped goes ahead of those who came by themselves.
-// The sun and the moon always count as tapped, so that no crowd keeps them from their winter try.
+// The village taps the sun and the moon itself, so that no crowd keeps them from their winter try.
 import ../rules/cast { Who }
 
 pub type Line { tapped: List<Who> = [], invited: List<Who> = [] }

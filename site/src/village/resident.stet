@@ -3,7 +3,6 @@ import ../cast/pose { Mood }
 import ../crayon/curves { Spot, between, distance }
 import ../rules/attempt { Side }
 import ../rules/cast { Who }
-import ./limbo { is_a_creeper }
 import ./places
 
 // These are in centimeters a tick.
@@ -61,7 +60,7 @@ pub fn Resident.calm_down(edit self) {
 }
 
 pub fn Resident.count_flat_ticks(edit self, top: F64) {
-  is_flat = top < too_flat_to_see and not is_a_creeper(@who)
+  is_flat = top < too_flat_to_see and not @who.is_a_creeper()
   @ticks_flat = if is_flat { min(@ticks_flat + 1, focusing_time) } else { max(@ticks_flat - 1, 0) }
 }
 

@@ -57,7 +57,7 @@ test "a creeper who is tapped makes a dash for it" {
   expect village.contest.attempts.map(it => (it.run.who, it.run.pace)) == [(who, :brisk)]
 }
 
-test "a snowman who is hurried knocks the bar off, and then does it his own way" {
+test "a snowman who is rushed knocks the bar off, and then does it his own way" {
   set_time_limit(120s)
   var village = Village(1)
   _ = watch(edit village, 6)

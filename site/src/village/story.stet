@@ -87,15 +87,13 @@ fn in_a_sentence(entrant: Entrant) -> Text {
 
 pub fn caption(village: Village) -> Text {
   contest = village.contest
-  if contest.attempts.first_where(it => it.run.pace != :creeping) is some(attempt) {
-    return about_attempt(village, attempt)
-  }
+  if contest.dash() is some(attempt) { return about_attempt(village, attempt) }
 
   if contest.record == 0 {
     return "{marriage(village)}, and somebody has brought a limbo bar."
   }
 
-  if contest.attempts.first() is some(attempt) { return about_creeper(attempt) }
+  if contest.attempts.first() is some(attempt) { return about_inching(attempt) }
   if contest.bar != :up { return "The birds put the bar back." }
   if village.month() == :june { return "Nobody has the heart to take the bar down." }
   if village.hour >= nightfall {
@@ -155,7 +153,7 @@ fn about_grandmother(village: Village, attempt: Attempt) -> Text {
   trying(:grandmother)
 }
 
-fn about_creeper(attempt: Attempt) -> Text {
+fn about_inching(attempt: Attempt) -> Text {
   match (attempt.run.who, attempt.step < course / 2) {
     (:snowman, true) => "The snowman has a plan, and it will take a few days."
     (:snowman, false) => "The snowman is managing it, by melting."

@@ -31,7 +31,7 @@ test "no caption for a bar that's up is shown while it's down, except a creeper'
   var village = Village(seed), tapper = Tapper(seed, 0.01), was_up = Map<Text, Bool>()
   while village.day < 24 {
     tapper.tap_and_tick(edit village)
-    if village.contest.attempts.map(it => it.run.pace) == [:creeping] { continue }
+    if village.contest.attempts.map(it => it.run.pace) == [:inching] { continue }
     is_up = village.contest.bar == :up
     expect was_up.get_or_insert(caption(village), is_up) == is_up
   }
@@ -48,7 +48,7 @@ test "someone is said to go over just when that's how their go ends" {
       village.send(:hare)
       village.send(:scarecrow)
       if village.month() == :december { village.send(:snowman) }
-      runner = village.contest.attempts.first_where(it => it.run.pace != :creeping)
+      runner = copy village.contest.dash()
       tapper.tap_and_tick(edit village)
       attempt = runner else continue
       who = attempt.run.who
@@ -117,7 +117,7 @@ test "she mentions the mangle just when it has got someone under, at a wedding t
     var village = Village(seed), was_mangled = false
     while village.day < 37 {
       village.send(if village.hour % 400 < 200 { :dog } else { :postman })
-      runner = village.contest.attempts.first_where(it => it.run.pace != :creeping)
+      runner = copy village.contest.dash()
       village.tick()
       if runner is some(it) and it.run.scheme == :mangle and it.verdict == :cleared {
         if village.contest.find(it.run.who) is none { was_mangled = true }

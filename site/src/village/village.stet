@@ -43,12 +43,12 @@ pub type Village {
   dice: Rng,
   scheme_dice: Rng,
 }
-  // A newlywed's go is in their own name from start to finish, since only creepers go on overnight.
+  // A newlywed's go is in their own name from start to finish, since no dash goes on overnight.
   claim every attempt in @contest.attempts {
     run = attempt.run
     match run.who {
-      :first_wed => run.sweetheart == @couple.0 and run.pace != :creeping
-      :second_wed => run.sweetheart == @couple.1 and run.pace != :creeping
+      :first_wed => run.sweetheart == @couple.0 and run.is_a_dash()
+      :second_wed => run.sweetheart == @couple.1 and run.is_a_dash()
       else => run.sweetheart is none
     }
   }
@@ -128,11 +128,11 @@ pub fn Village.send(edit self, who: Who) {
   // Anyone on the ground can be sent, unless they're already dashing at the bar.
   claim if old @resident(who) is some(resident) and not resident.is_aloft and who != :sun {
     @line.was_tapped(who)
-      or any it in @contest.attempts { it.run.who == who and it.run.pace != :creeping }
+      or any it in @contest.attempts { it.run.who == who and it.run.is_a_dash() }
   }
 
   if not @can_send(who) { return }
-  if @contest.attempts.any(it => it.run.who == who and it.run.pace != :creeping) { return }
+  if @contest.attempts.any(it => it.run.who == who and it.run.is_a_dash()) { return }
   @line.tap(who)
   for edit resident in @residents {
     if resident.who == who {
@@ -234,7 +234,7 @@ fn Village.next_up(self) -> Who? {
   if @is_grandmother_due(head_start) { Who.grandmother } else { @line.in_order().first() }
 }
 
-fn Village.wants_to_creep(self, who: Who) -> Bool {
+fn Village.wants_to_inch(self, who: Who) -> Bool {
   program.creeper_in(@month()) == who
     and not @line.has(who)
     and @contest.find(who) is none
@@ -267,8 +267,8 @@ fn Village.start_next_go(edit self) {
   }
 
   if not @contest.is_open() { return }
-  if @residents.first_where(it => it.is_ready() and @wants_to_creep(it.who)) is some(creeper) {
-    @contest.begin(Run { who: creeper.who, from: creeper.side(), pace: :creeping })
+  if @residents.first_where(it => it.is_ready() and @wants_to_inch(it.who)) is some(creeper) {
+    @contest.begin(Run { who: creeper.who, from: creeper.side(), pace: :inching })
     return
   }
 
@@ -388,9 +388,9 @@ fn Village.advance_attempt(edit self, index: Int) {
   who = frame.run.who
   at = @residents.find_where(it => it.who == who) else panic("a stranger is at the bar")
 
-  // Sunflowers can put on a spurt, but a snowman can't be hurried into melting.
+  // Sunflowers can put on a spurt, but a snowman can't be rushed into melting.
   var runner = @residents[at]
-  if frame.run.pace == :creeping or who == :sunflowers {
+  if not frame.run.is_a_dash() or who == :sunflowers {
     runner.ripeness = max(runner.ripeness, frame.progress)
   }
 
@@ -435,7 +435,7 @@ fn Village.walk(edit self, index: Int) {
 
 fn Village.goal_of(self, resident: Resident) -> Spot {
   (who, side) = (resident.who, resident.side())
-  if (@contest.is_open() and @next_up() == who) or @wants_to_creep(who) {
+  if (@contest.is_open() and @next_up() == who) or @wants_to_inch(who) {
     return places.starting_mark(side)
   }
 
