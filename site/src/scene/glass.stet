@@ -1,9 +1,8 @@
 // The magnifying glass, which is held up in the sky while someone is too flat to make out.
 import math { tau }
-import ../crayon/curves { Spot, ramp }
+import ../crayon/curves { Spot }
 import ../crayon/sketch { Sketch }
 import ../rules/figure { Figure }
-import ../village/resident { focusing_time }
 import ../village/village { Village }
 
 pub const power = 3.0
@@ -19,8 +18,8 @@ const half_height = 132.0
 pub data Glass { focus: Spot, size: F64 }
 
 pub fn glass_over(village: Village) -> Glass? {
-  runner = try village.residents.first_where(it => it.ticks_flat > 0)
-  Glass { focus: (runner.spot.0, 17), size: ramp(F64(runner.ticks_flat), 0, F64(focusing_time)) }
+  runner = try village.resident(try village.closeup.subject())
+  Glass { focus: (runner.spot.0, 17), size: village.closeup.size() }
 }
 
 // It's a reading glass, between an oval and a box, so that someone lying flat fits from end to end.

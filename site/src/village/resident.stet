@@ -1,4 +1,4 @@
-// One of the cast, between turns.
+// One of the cast while they're on the green: where they are, how they feel and how they walk.
 import ../cast/pose { Mood }
 import ../crayon/curves { Spot, between, distance }
 import ../rules/attempt { Side }
@@ -14,10 +14,6 @@ const safe_height = 150.0
 
 const mood_ticks = 50
 
-// Anyone under 30 cm needs the magnifying glass. The rest is for the crayon's wobble.
-const too_flat_to_see = 30.7
-pub const focusing_time = 6
-
 pub data Resident {
   who: Who,
   spot: Spot,
@@ -28,10 +24,6 @@ pub data Resident {
   mood_left: Int = 0,
   // This is true of the sun or the moon while it's on its usual way across the sky.
   is_aloft: Bool,
-  // This is the flattest they've been during their latest run, in centimeters.
-  flattest: F64 = 0.0,
-  // This counts up to the focusing time while they're too flat to see, and then back down.
-  ticks_flat: Int = 0,
 }
 
 pub fn Resident.new(who: Who) -> Resident {
@@ -57,11 +49,6 @@ pub fn Resident.feel(edit self, mood: Mood) {
 
 pub fn Resident.calm_down(edit self) {
   if @mood_left > 0 { @mood_left -= 1 } else { @mood = :calm }
-}
-
-pub fn Resident.count_flat_ticks(edit self, top: F64) {
-  is_flat = top < too_flat_to_see and not @who.is_a_creeper()
-  @ticks_flat = if is_flat { min(@ticks_flat + 1, focusing_time) } else { max(@ticks_flat - 1, 0) }
 }
 
 pub fn Resident.step_toward(edit self, goal: Spot) {

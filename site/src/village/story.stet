@@ -129,10 +129,11 @@ fn about_attempt(village: Village, attempt: Attempt) -> Text {
 }
 
 fn about_grandmother(village: Village, attempt: Attempt) -> Text {
+  answered = village.rivalry.answered
   if attempt.notch > village.contest.record {
     feat = if attempt.notch == 1 {
       "wins the limbo, handbag and all"
-    } else if village.has_answered_mangle {
+    } else if answered.has_mangle {
       "goes one notch lower, with no need of a mangle"
     } else {
       "goes one notch lower"
@@ -141,12 +142,12 @@ fn about_grandmother(village: Village, attempt: Attempt) -> Text {
     return "{marriage(village)}, and Grandmother {feat}."
   }
 
-  if village.has_answered_mangle {
+  if answered.has_mangle {
     return "Grandmother goes flatter still. She has never needed a mangle."
   }
 
   if village.is_wedding_on() { return "Grandmother shows them how it's done." }
-  if village.answered == :snowman {
+  if answered.rival?.who == :snowman {
     return "Grandmother goes by flatter than a puddle, without looking."
   }
 

@@ -3,7 +3,6 @@ import random { Rng }
 import ../cast/couples { couple_of }
 import ../cast/pose { Pose }
 import ../crayon/curves { Spot, ramp }
-import ../crayon/sketch { in_cm }
 import ../rules/attempt { Attempt, Run, Side }
 import ../rules/bar
 import ../rules/calendar {
@@ -12,13 +11,16 @@ import ../rules/calendar {
 import ../rules/cast { Entrant, Sweetheart, Who }
 import ../rules/contest { Contest, Ribbon }
 import ../rules/frost { is_icy, most_growth }
+import ../schemes/stunt { Act }
 import ./acts { act_of }
+import ./closeup { Closeup }
 import ./limbo { Frame, next_frame }
 import ./line { Line }
 import ./litter { Litter }
 import ./places
 import ./program
 import ./resident { Resident }
+import ./rivalry { Rivalry, everyday_aim, wedding_aim }
 
 // Grandmother sets off for the starting mark this many ticks before she's due there.
 const head_start = 45
@@ -33,13 +35,8 @@ pub type Village {
   pub readonly residents: List<Resident> = [],
   pub readonly line: Line = Line(),
   pub readonly litter: Litter = Litter(),
-  // This is whoever has gone under the flattest since Grandmother last did.
-  rival: Resident? = none,
-  // This is the rival whom her latest go was an answer to.
-  pub readonly answered: Who? = none,
-  // The mangle gets an answer too, even if someone else has gone flatter.
-  has_mangle_to_answer: Bool = false,
-  pub readonly has_answered_mangle: Bool = false,
+  pub readonly rivalry: Rivalry = Rivalry(),
+  pub readonly closeup: Closeup = Closeup(),
   dice: Rng,
   scheme_dice: Rng,
 }
@@ -302,27 +299,15 @@ fn Village.start_grandmother(edit self, from: Side) {
 
   if @month() == :june and @hour == noon {
     if not @contest.attempts.is_empty() { return }
-    @contest.begin_record(from, aim: @grandmothers_aim(90))
-    @answer_rivals()
+    @contest.begin_record(from, aim: @rivalry.answer(wedding_aim, @contest.notch))
     @hour += 1
   } else if @hour == day_length or not @is_grandmother_due(head_start) {
-    @contest.begin(Run { who: :grandmother, from, aim: @grandmothers_aim(84) })
-    @answer_rivals()
+    aim = @rivalry.answer(everyday_aim, @contest.notch)
+    @contest.begin(Run { who: :grandmother, from, aim })
     if @hour == day_length { @begin_day() }
   }
 
   @line.remove(:grandmother)
-}
-
-fn Village.answer_rivals(edit self) {
-  @answered = @rival.take()?.who
-  @has_answered_mangle = replace(edit @has_mangle_to_answer, false)
-}
-
-// However flat her rival went, she goes flatter.
-fn Village.grandmothers_aim(self, usual: u8) -> u8 {
-  rival = @rival else return usual
-  u8((72.0 * rival.flattest / in_cm(bar.height(@contest.notch))).to_int_clamped(0, usual))
 }
 
 fn Village.begin_day(edit self) {
@@ -385,47 +370,53 @@ fn Village.advance_attempt(edit self, index: Int) {
   }
 
   frame = @next_frame_of(@contest.attempts[index])
+  act = @perform(frame)
+  @take_note(frame, act)
+  if @contest.advance(index, act.sketch.inked(version: @version())) is some(ribbon) {
+    @finish_go(ribbon)
+  }
+}
+
+// Moves the runner on to this frame, and gives their drawing there.
+fn Village.perform(edit self, frame: Frame) -> Act {
   who = frame.run.who
   at = @residents.find_where(it => it.who == who) else panic("a stranger is at the bar")
 
   // Sunflowers can put on a spurt, but a snowman can't be rushed into melting.
-  var runner = @residents[at]
   if not frame.run.is_a_dash() or who == :sunflowers {
-    runner.ripeness = max(runner.ripeness, frame.progress)
+    @residents[at].ripeness = max(@residents[at].ripeness, frame.progress)
   }
 
-  act = act_of(frame, @pose_of(runner), @couple)
-  top = act.sketch.bounds().top
-  runner.flattest = if @contest.attempts[index].step == 0 { top } else { min(runner.flattest, top) }
-  runner.count_flat_ticks(top)
-  runner.spot = act.spot
-  @residents[at] = runner
+  act = act_of(frame, @pose_of(@residents[at]), @couple)
+  @residents[at].spot = act.spot
+  act
+}
+
+// Grandmother, the glass and the runner's pockets all go by how tall the drawing is.
+fn Village.take_note(edit self, frame: Frame, act: Act) {
+  (who, height) = (frame.run.who, act.sketch.bounds().top)
+  @rivalry.measure(who, height)
+  @closeup.measure(who, height)
   if act.is_spilling {
-    @litter.shake(who, (runner.spot.0, 0.55 * top), frame.headroom, @ticks)
-  }
-
-  if @contest.advance(index, act.sketch.inked(version: @version())) is some(ribbon) {
-    @react(ribbon, runner)
+    @litter.shake(who, (act.spot.0, 0.55 * height), frame.headroom, @ticks)
   }
 }
 
-fn Village.react(edit self, ribbon: Ribbon, runner: Resident) {
+fn Village.finish_go(edit self, ribbon: Ribbon) {
+  @rivalry.finish_go(ribbon)
+  @closeup.finish_go(ribbon.who)
+
   // Nobody cheers for the shopping. They see it every day.
   if ribbon.verdict != :cleared or (ribbon.who == :grandmother and not ribbon.is_record) { return }
   for edit resident in @residents {
     if resident.who != :grandmother or ribbon.is_record { resident.feel(:glad) }
   }
-
-  is_flattest = runner.flattest < (@rival?.flattest else F64.infinity())
-  if is_flattest and not ribbon.is_record { @rival = runner }
-  if ribbon.scheme == :mangle { @has_mangle_to_answer = true }
 }
 
 fn Village.walk(edit self, index: Int) {
   var walker = @residents[index]
   if @contest.find(walker.who) is not none { return }
   walker.calm_down()
-  walker.ticks_flat = 0
   if @contest.bar == :fallen(0) and walker.who != :grandmother { walker.feel(:startled) }
   goal = @goal_of(walker)
   if walker.is_aloft { walker.spot = goal } else { walker.step_toward(goal) }
