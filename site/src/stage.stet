@@ -3,8 +3,8 @@ import browser
 import ./crayon/paper
 import ./playback
 import ./rules/cast { Who }
-import ./scene/crowd { who_is_at }
 import ./scene/picture { Picture }
+import ./scene/pointer { who_is_at }
 
 // A hidden tab gets no frames, and the village shouldn't race to catch up afterward.
 const longest_frame = 0.25

@@ -7,7 +7,7 @@ import ../testing/figures { extent }
 import ../testing/steering { about_to, finish_go, set_off }
 import ../testing/tapping { Tapper }
 import ../village/village { village_at }
-import ./crowd { who_is_at }
+import ./pointer { who_is_at }
 import ./striped_bar { painted_bar }
 
 // Whether this point of the green can be seen in the lens.

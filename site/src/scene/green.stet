@@ -4,8 +4,8 @@ import ../rules/contest { Contest }
 import ../rules/figure { Figure }
 import ../village/acts { props_of }
 import ../village/village { Village }
-import ./crowd { far_side, near_side, standing }
 import ./ice { drips, painted_icicles, shards }
+import ./layers { Layer, cast_in }
 import ./posts
 import ./ribbons
 import ./signs
@@ -15,53 +15,67 @@ import ./weather { wind }
 pub fn figures_on_the_green(village: Village) -> List<Figure> {
   // These are the very figures that were judged. The bar goes in front of them all, so it's on the
   // near side of a creeper as it falls or is lifted.
-  claim any bar_at, bar in result {
-    bar == painted_bar(village.contest) and every attempt in village.contest.attempts {
-      any at in 0..bar_at { result[at] == attempt.figure }
-    }
-  }
-
+  claim has_every_go_behind_the_bar(result, village.contest)
   claim result.has(painted_icicles(village.contest))
 
-  var figures = behind_the_path(village)
-  figures.append(village.contest.attempts.map(attempt => attempt.figure))
-  figures.append(props(village))
-  figures.push(village.litter.sketch(village.ticks).inked())
-  figures.push(posts.near_post(village.contest).inked(version: village.version()))
-  figures.push(painted_icicles(village.contest))
-  figures.push(painted_bar(village.contest))
-  figures.append(in_front_of_the_bar(village))
-  figures
-}
-
-fn behind_the_path(village: Village) -> List<Figure> {
   // The strings run back to the trees, so they're behind everyone.
   strings = ribbons.on_strings(village.contest.ribbons, village.seconds(), wind(village.weather()))
   var figures: List<Figure> = [strings.inked(version: village.version())]
-  figures.append(far_side(village).map(it => standing(village, it)))
-  figures.push(posts.far_post(village.contest).inked(version: village.version()))
-  figures.push(drips(village).inked(wobble: 0.3))
+  for at, layer in Layer.all {
+    invariant at <= Int(Layer.path)
+      or (has_every_go_behind_the_bar(figures, village.contest)
+        and figures.has(painted_icicles(village.contest)))
+
+    if not layer.is_on_the_green { continue }
+    figures.append(cast_in(village, layer).map(it => it.figure))
+    figures.append(just_in_front_of(layer, village))
+  }
+
   figures
 }
 
-fn props(village: Village) -> List<Figure> {
-  village.contest.attempts.map(
-    it => props_of(village.next_frame_of(it)).inked(version: village.version())
-  )
+spec fn has_every_go_behind_the_bar(figures: [Figure], contest: Contest) -> Bool {
+  any bar_at, bar in figures {
+    bar == painted_bar(contest) and every attempt in contest.attempts {
+      any at in 0..bar_at { figures[at] == attempt.figure }
+    }
+  }
 }
 
-fn in_front_of_the_bar(village: Village) -> List<Figure> {
+// What's painted over one layer of the cast, and behind the next.
+fn just_in_front_of(layer: Layer, village: Village) -> List<Figure> {
+  contest = village.contest
+  version = village.version()
+  match layer {
+    :day_sky | :night_sky => []
+    :far_side => [
+      posts.far_post(contest).inked(version: version),
+      drips(village).inked(wobble: 0.3),
+    ]
+    :path => around_the_bar(village)
+    :near_side => [
+      signs.record_board(contest.record).inked(wobble: 0.5),
+      signs.clonk(contest.bar).inked(version: version),
+    ]
+  }
+}
+
+fn around_the_bar(village: Village) -> List<Figure> {
+  claim result.has(painted_bar(village.contest)) and result.has(painted_icicles(village.contest))
+
   contest = village.contest
   (seconds, version) = (village.seconds(), village.version())
-  var figures: List<Figure> = [
-    ribbons.on_posts(contest.ribbons, seconds, wind(village.weather())).inked(version: version),
-    shards(contest).inked(version: version),
-    posts.birds(contest, seconds).inked(version: version),
-  ]
-
-  figures.append(near_side(village).map(it => standing(village, it)))
-  figures.push(signs.record_board(contest.record).inked(wobble: 0.5))
-  figures.push(signs.clonk(contest.bar).inked(version: version))
+  var figures =
+    contest.attempts.map(it => props_of(village.next_frame_of(it)).inked(version: version))
+  figures.push(village.litter.sketch(village.ticks).inked())
+  figures.push(posts.near_post(contest).inked(version: version))
+  figures.push(painted_icicles(contest))
+  figures.push(painted_bar(contest))
+  figures.push(
+    ribbons.on_posts(contest.ribbons, seconds, wind(village.weather())).inked(version: version)
+  )
+  figures.push(shards(contest).inked(version: version))
+  figures.push(posts.birds(contest, seconds).inked(version: version))
   figures
 }
 

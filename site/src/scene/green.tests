@@ -7,7 +7,9 @@ import ../testing/figures { Extent, extent, is_bar_painted_at }
 import ../testing/steering { about_to }
 import ../testing/tapping { Tapper, tick_busily }
 import ../village/village { village_at }
+import ./crowd { standing }
 import ./glass { glass_over }
+import ./layers { bystanders, layer_of }
 
 test "a creeper stays clear while the bar falls past it, lies in front of it and is put back" {
   set_time_limit(5m)
@@ -86,7 +88,7 @@ test "only the cast are painted over anyone who is standing still, even in the b
   while village.day < 25 {
     for _ in 0..150 { tick_busily(edit village) }
     figures = figures_on_the_green(village)
-    crowd = far_side(village) + near_side(village)
+    crowd = bystanders(village).filter(it => not it.is_aloft)
     cast = crowd.map(it => standing(village, it)) + village.contest.attempts.map(it => it.figure)
     for figure in crowd.filter(it => it.stride == 0.0).map(it => standing(village, it)) {
       for later in figures[(figures.find(figure) else panic("someone isn't painted"))..] {
@@ -122,7 +124,7 @@ test "the mangle and the bottle are painted all through their go, clear of the b
     prop = props_of(village.next_frame_of(attempt)).inked(version: village.version())
     expect not prop.marks.is_empty() and figures_on_the_green(village).has(prop)
     expect not touches(prop, attempt.notch)
-    for it in far_side(village).filter(it => it.stride == 0.0) {
+    for it in bystanders(village).filter(it => layer_of(it) == :far_side and it.stride == 0.0) {
       expect not is_drawn_over(prop, standing(village, it))
     }
 

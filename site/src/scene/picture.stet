@@ -4,16 +4,15 @@ import ../crayon/curves { ramp }
 import ../crayon/paper { Processor, Sheet }
 import ../crayon/sketch { Sketch }
 import ../rules/calendar { Month, month_of }
-import ../rules/cast { Who }
 import ../rules/figure { Figure }
 import ../scenery/buildings { windows }
 import ../scenery/land { land }
 import ../scenery/sky
 import ../village/village { Village }
-import ./crowd { standing }
 import ./daylight { darkness, sunset }
 import ./glass { Glass, glass_over }
 import ./green { figures_on_the_green }
+import ./layers { Layer, cast_in }
 import ./signs
 import ./weather { clouds, flurry, gusts, rain, snow }
 import ./wedding
@@ -91,9 +90,11 @@ pub fn Picture.paint(edit self, village: Village, gloom: F64) {
 
   dark = gloom * darkness(village.hour)
   @paint_sky(village, gloom)
+  @paint_cast(village, :day_sky)
   @paint_land(village)
   @sheet.dim(0.6 * dark)
   @paint_night_lights(village, dark)
+  @paint_cast(village, :night_sky)
   figures = figures_on_the_green(village)
   @paint_all(figures)
   @sheet.paint(in_the_air(village).inked(), opacity: 1.0 - darkness(village.hour))
@@ -129,7 +130,6 @@ fn Picture.paint_sky(self, village: Village, gloom: F64) {
   @draw(clouds(village.weather(), village.seconds()), village)
   @sheet.lay(@sunset, opacity: gloom * sunset(village.hour))
   @sheet.lay(@night, opacity: dark)
-  @paint_if_aloft(village, :sun)
 }
 
 // These go on after most of the dimming, so that they shine.
@@ -140,11 +140,10 @@ fn Picture.paint_night_lights(self, village: Village, dark: F64) {
   }
 
   @sheet.paint(signs.heading(village, dark).inked(wobble: 1.2))
-  @paint_if_aloft(village, :moon)
 }
 
-fn Picture.paint_if_aloft(self, village: Village, who: Who) {
-  if village.resident(who) is some(it) and it.is_aloft { @sheet.paint(standing(village, it)) }
+fn Picture.paint_cast(self, village: Village, layer: Layer) {
+  for it in cast_in(village, layer) { @sheet.paint(it.figure) }
 }
 
 // Each new month fades in over the last one at dawn.
