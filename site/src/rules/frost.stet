@@ -3,10 +3,8 @@ import ./calendar { Hour, Month, day_length, noon }
 
 pub const full_grown = day_length / 3
 
-// The icicles all grow together, by one of these on each tick.
+// The icicles all grow together, by one of these on each tick. The bar is bare at 0.
 pub type Growth = Int where 0 <= it <= full_grown
-
-pub const no_ice: Growth = 0
 
 // This is how they are on a bar that hasn't fallen all winter.
 pub fn most_growth(month: Month, hour: Hour) -> Growth {

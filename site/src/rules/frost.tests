@@ -1,3 +1,5 @@
+pub const no_ice: Growth = 0
+
 test "however long they are as March dawns, they shorten on each tick and are gone by noon" {
   var growth: Growth = each(1, 100, full_grown)
   for hour in 0..=noon {
