@@ -1,4 +1,4 @@
-import test_tabs { BrowserTab, TestColor, becomes_true, css, open_blank_tab, role, wait }
+import test_tabs { BrowserTab, TestColor, css, open_blank_tab, role, wait }
 import ./crayon/sketch { Sketch, in_cm }
 import ./rules/calendar { Month, Weather, noon }
 import ./rules/figure { Mark }

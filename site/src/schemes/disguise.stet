@@ -2,7 +2,7 @@
 import math { tau }
 import ../cast/body { spotted_skirt }
 import ../cast/people { handbag, spectacles }
-import ../crayon/curves { mix, ramp }
+import ../crayon/curves { ramp }
 import ../crayon/sketch { Sketch }
 import ../village/limbo { run_up }
 import ./stunt { Act, Stunt, unpacked }

@@ -1,6 +1,6 @@
 import ../crayon/curves { distance, ramp }
 import ../rules/attempt { Attempt, Run, Side, Verdict, course }
-import ../rules/bar { Notch, fits_beneath, touches }
+import ../rules/bar { Notch, fits_beneath, last_notch, touches }
 import ../rules/cast { Who }
 import ../rules/figure { Figure }
 import ../rules/frost { Growth, full_grown, no_ice }
@@ -64,6 +64,12 @@ test "every other scheme gets everyone under with good luck, and knocks with bad
       expect (who, ending(scheming(who, scheme, 115), notch).verdict) == (who, :knocked)
     }
   }
+}
+
+test "at the very last notch, even good luck doesn't get the mangle or the tea tray under" {
+  set_time_limit(3m)
+  run = scheming(each(schemers), each(Scheme.mangle, Scheme.tea_tray), 85)
+  expect ending(run, last_notch).verdict == :knocked
 }
 
 test "the mangle leaves everyone nearly flat, and they're back in shape by the end" {

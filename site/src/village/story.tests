@@ -1,5 +1,5 @@
-import ../rules/bar { fits_beneath }
 import ../rules/attempt { Verdict }
+import ../rules/bar { fits_beneath }
 import ../rules/calendar { Hour, Month }
 import ../testing/steering { about_to, finish_go, have_a_go, set_off, wait_until }
 import ../testing/tapping { Tapper }

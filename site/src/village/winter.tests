@@ -1,9 +1,10 @@
 // How the icicles come and go, as a village lives through its winters.
+import ../rules/bar { fits_beneath, last_notch }
 import ../rules/calendar { day_length, nightfall, noon }
 import ../rules/icicles { longest }
 import ../testing/steering { wait_until }
 import ../testing/tapping { Tapper }
-import ./village { Village }
+import ./village { Village, village_at }
 
 fn longest_icicle(village: Village) -> Int { longest(village.contest.notch, village.contest.ice) }
 
@@ -60,4 +61,16 @@ test "a seed and the same taps give the same icicles" {
     second.tick()
     expect longest_icicle(first) == longest_icicle(second)
   }
+}
+
+test "at the very last notch, the snowman fits beneath the bar, but knocks it off by an icicle" {
+  set_time_limit(120s)
+  var village = village_at(last_notch, 1)
+  while not village.contest.attempts.any(it => it.run.who == :snowman and it.verdict == :knocked) {
+    village.tick()
+    expect village.year() == 1
+  }
+
+  snowman = village.contest.attempts[village.contest.find(:snowman) else panic("he has finished")]
+  expect village.contest.bar == :fallen(0) and fits_beneath(snowman.figure, last_notch)
 }
