@@ -32,14 +32,16 @@ fn on_or_over_bar(notch: Notch) -> Area { Area { ..on_bar(notch), top: farthest 
 
 // A shape whose outline misses the bar colors in all of the bar or none, so one spot settles that.
 pub fn touches(figure: Figure, notch: Notch) -> Bool {
-  figure.marks.any(mark => enters(mark, on_bar(notch)) or covers(mark, middle(notch)))
+  (area, spot) = (on_bar(notch), middle(notch))
+  figure.marks.any(mark => enters(mark, area) or covers(mark, spot))
 }
 
 fn middle(notch: Notch) -> Point { Point { x: 0, y: height(notch) } }
 
 // Whether all of the figure that's between the bar's ends is lower than the bar.
 pub fn fits_beneath(figure: Figure, notch: Notch) -> Bool {
-  figure.marks.all(mark => mark_fits(mark, notch))
+  area = on_or_over_bar(notch)
+  figure.marks.all(mark => not enters(mark, area))
 }
 
 pub fn mark_fits(mark: Mark, notch: Notch) -> Bool { not enters(mark, on_or_over_bar(notch)) }

@@ -5,7 +5,7 @@ import ../rules/figure { Figure }
 import ../village/acts { props_of }
 import ../village/village { Village }
 import ./ice { drips, painted_icicles, shards }
-import ./layers { Layer, cast_in }
+import ./layers { Layer, Portrayal, cast_in }
 import ./posts
 import ./ribbons
 import ./signs
@@ -27,7 +27,7 @@ pub fn figures_on_the_green(village: Village) -> List<Figure> {
         and figures.has(painted_icicles(village.contest)))
 
     if not layer.is_on_the_green { continue }
-    figures.append(cast_in(village, layer).map(it => it.figure))
+    figures.append(figures_of(cast_in(village, layer)))
     figures.append(just_in_front_of(layer, village))
   }
 
@@ -40,6 +40,15 @@ spec fn has_every_go_behind_the_bar(figures: [Figure], contest: Contest) -> Bool
       any at in 0..bar_at { figures[at] == attempt.figure }
     }
   }
+}
+
+// This moves each figure, where `map` would copy it on every frame.
+fn figures_of(take cast: List<Portrayal>) -> List<Figure> {
+  claim result.size == old cast.size and every i, it in old cast { result[i] == it.figure }
+
+  var figures = List<Figure>()
+  for it in take cast { figures.push(take it.figure) }
+  figures
 }
 
 // What's painted over one layer of the cast, and behind the next.
