@@ -74,6 +74,7 @@ proof fn stroke_is_followed(mark: Mark, i: Int, area: Area) {
   prove every along: Fraction {
     if tip_reaches(mark, i, along, area) { zone.is_crossed(from, to) }
   } by {
+    // The tip reaches the area just when its middle is in the wider zone, where no spot is missed.
     no_spot_is_missed(zone, from, to, along)
   }
 }
